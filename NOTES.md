@@ -1,0 +1,13 @@
+# Notes
+
+## Open questions about the spec
+- Is "the previous one" the last retelling on the same bank, or on either? Here it's the same bank's, so that two different operas grow. The other bank only sets the mark to beat.
+- A very long sentence can't be retold many times "within a minute". Here the neighbors race just its juiciest stretch, and the baker still says all of it.
+
+## What must always hold
+1. Each retelling is the one before it on its bank with exactly one new exaggeration, big enough to hear. The rest of the tune and the rhythm stay.
+2. Each new exaggeration beats, in its own kind, whatever last came across the water.
+3. I can tell the voices apart: one bank in each ear, one speaker at a time on a bank, and no throat used twice.
+4. The race is over within a minute, and the cackle goes to the bank that reached the bridge first.
+5. The baker has the last word, alone and small, and says just what I typed, with nothing exaggerated.
+6. The file is a whole stereo WAV that never clips, and the same rumor and seed make the same file.
