@@ -1,0 +1,239 @@
+// Reads a sentence as syllables, by rules of thumb for English spelling.
+import text_search
+import unicode
+import ./syllables { Ending, Onset, Spelling, Syllable, Vowel }
+
+const little_words: List<Text> = [
+  "a", "am", "an", "and", "are", "as", "at", "be", "but", "by", "for", "from", "had", "has", "have",
+  "he", "her", "his", "i", "in", "is", "it", "its", "me", "my", "of", "on", "or", "our", "she",
+  "that", "the", "their", "they", "to", "was", "we", "were", "with", "you", "your",
+]
+
+const weak_prefixes: List<Text> = ["a", "be", "con", "de", "dis", "ex", "for", "re", "un"]
+const suffixes_after_silent_e: List<Text> = ["", "ly", "ful", "less", "ment", "ness", "thing"]
+
+const digit_names: List<Text> = [
+  "zero", "wun", "too", "three", "four", "five", "six", "seven", "eight", "nine",
+]
+
+// A letter of another script is read as one of these, so that any language has a rhythm.
+const stand_ins: List<Text> = ["ka", "mi", "to", "lu", "na", "bo", "di", "ha", "wo", "ra", "gu"]
+
+// The letters are always a to z.
+type Word { letters: Text, ending: Ending }
+
+// The letters of a word that spell one vowel sound.
+type Nucleus { start: Int, end: Int }
+
+// Returns no syllables if the sentence has no letters or digits.
+pub fn read(sentence: Str) -> List<Syllable> {
+  var words = split_words(sentence)
+  if edit words.last() is some(last) {
+    if last.ending is :word { last.ending = :clause }
+  }
+
+  words.flat_map(word => read_word(word))
+}
+
+fn split_words(sentence: Str) -> List<Word> {
+  var words = List<Word>(), letters = ""
+  for c in "{unicode.nfc(text_search.fold(sentence))} ".chars {
+    if c is 'a'..='z' {
+      letters.push_char(c)
+    } else if unicode.is_letter(c) {
+      letters.add(stand_ins[Int(c) % stand_ins.size])
+    } else if c is not '\'' | '’' {
+      if not letters.is_empty() {
+        words.push(Word { letters: replace(edit letters, ""), ending: :word })
+      }
+
+      if unicode.digit_value(c) is some(digit) {
+        words.push(Word { letters: digit_names[digit], ending: :word })
+      }
+
+      if punctuation(c) is some(ending) and edit words.last() is some(last) { last.ending = ending }
+    }
+  }
+
+  words
+}
+
+fn punctuation(c: Char) -> Ending? {
+  match c {
+    '?' | '？' => :question
+    ',' | '.' | ';' | ':' | '!' | '…' | '—' | '。' | '、' | '，' => :clause
+    else => none
+  }
+}
+
+fn read_word(word: Word) -> List<Syllable> {
+  letters = word.letters
+  nuclei = find_nuclei(letters)
+  var spellings = List<Spelling>(), from = 0
+  for at, nucleus in nuclei {
+    to = if nuclei.get(at + 1) is some(next) {
+      boundary(letters, nucleus.end, next.start)
+    } else {
+      letters.size
+    }
+
+    spellings.push(Spelling {
+      before: letters[from..nucleus.start],
+      vowels: letters[nucleus.start..nucleus.end],
+      after: letters[nucleus.end..to],
+    })
+
+    from = to
+  }
+
+  accent = accented_syllable(letters, spellings)
+  List.filled_by(spellings.size, at => {
+    spelling = spellings[at]
+    is_last = at == spellings.size - 1
+
+    // Stress alternates outward from the accent, but doesn't fall again on a word's last syllable.
+    is_stressed = accent is some(main) and (at == main or ((at - main) % 2 == 0 and not is_last))
+    (vowel, glide) = pronounce(spelling.vowels, letters[nuclei[at].end..], is_stressed)
+    Syllable {
+      spelling,
+      onset: onset(spelling.before),
+      vowel,
+      glide,
+      ends_in_hum: spelling.after.get(0) is some('m' | 'n'),
+      is_stressed,
+      ending: if is_last { word.ending } else { :nothing },
+    }
+  })
+}
+
+// Every word has at least one. A word such as "hmm" gets an empty one at its end.
+fn find_nuclei(word: Str) -> List<Nucleus> {
+  var nuclei = List<Nucleus>()
+  for at in 0..word.size {
+    if not is_vowel(word, at) { continue }
+    if edit nuclei.last() is some(last) {
+      if last.end == at and not starts_new_vowel(word, at) {
+        last.end = at + 1
+        continue
+      }
+
+      if is_silent_e(word, at) { continue }
+    }
+
+    nuclei.push(Nucleus { start: at, end: at + 1 })
+  }
+
+  if nuclei.is_empty() { nuclei.push(Nucleus { start: word.size, end: word.size }) }
+  nuclei
+}
+
+fn has_plain_vowel(word: Str, at: Int) -> Bool { word.get(at) is some('a' | 'e' | 'i' | 'o' | 'u') }
+
+fn is_vowel(word: Str, at: Int) -> Bool {
+  glides_on = has_plain_vowel(word, at + 1) and not is_silent_e(word, at + 1)
+  match word[at] {
+    'y' => at > 0 and not (glides_on and has_plain_vowel(word, at - 1))
+    'w' => has_plain_vowel(word, at - 1) and not glides_on
+    'u' => not (word[..at].ends_with("q") and has_plain_vowel(word, at + 1))
+    else => has_plain_vowel(word, at)
+  }
+}
+
+// Whether a vowel that follows another is sounded by itself, as in "piano" and "going".
+fn starts_new_vowel(word: Str, at: Int) -> Bool {
+  if word[at..] == "ing" { return true }
+  is_softened = word.get(at - 2) is some('c' | 'g' | 's' | 't')  // As in "nation".
+  word[..at].ends_with("i") and word[at] is 'a' | 'o' and not is_softened
+}
+
+fn is_silent_e(word: Str, at: Int) -> Bool {
+  if word[at] != 'e' { return false }
+  stem = word[..at]
+  rest = word[at + 1..]
+
+  // The e of "table" stands for a vowel before the l.
+  if stem.ends_with("l") and not has_plain_vowel(word, at - 2) and not stem.ends_with("ll") {
+    return false
+  }
+
+  match rest {
+    "d" => not ["t", "d"].any(end => stem.ends_with(end))
+    "s" => not ["s", "x", "z", "c", "g", "ch", "sh"].any(end => stem.ends_with(end))
+    else => suffixes_after_silent_e.any(suffix => suffix == rest)
+  }
+}
+
+// Shares out the consonants between two vowels. The second gets the last, or a pair such as "th".
+fn boundary(word: Str, from: Int, to: Int) -> Int {
+  is_pair = to - from >= 2
+    and word[to - 1] is 'h' | 'l' | 'r' | 'u'
+    and word[to - 2] is 'b' | 'c' | 'd' | 'f' | 'g' | 'p' | 'q' | 's' | 't'
+  max(from, to - if is_pair { 2 } else { 1 })
+}
+
+fn accented_syllable(word: Str, spellings: [Spelling]) -> Int? {
+  if little_words.any(little => little == word) { return none }
+  if spellings.size == 1 { return 0 }
+  if ["ion", "ic", "a", "o", "i"].any(end => word.ends_with(end)) { return spellings.size - 2 }
+  if weak_prefixes.has(spellings[0].text()) { 1 } else { 0 }
+}
+
+fn onset(consonants: Str) -> Onset {
+  first = consonants.get(0) else return :open
+  match first {
+    'b' | 'p' | 'v' => :lips
+    'c' | 'g' | 'k' | 'q' | 'x' => :palate
+    'm' | 'n' => :hum
+    'l' | 'r' | 'y' => :lilt
+    'w' => :round
+    'f' | 'h' | 's' => :breath
+    else => :tongue
+  }
+}
+
+// Returns the vowel that a spelling starts on and the one that it glides to. `rest` is what
+// follows it in its word.
+fn pronounce(vowels: Str, rest: Str, is_stressed: Bool) -> (Vowel, Vowel) {
+  match vowels.first_bytes(2) {
+    "ai" | "ay" | "ei" | "ey" => (:eh, :ee)
+    "au" | "aw" => (:aw, :aw)
+    "ea" | "ee" | "ie" => (:ee, :ee)
+    "eu" | "ew" | "oo" | "ue" | "ui" => (:oo, :oo)
+    "oa" | "oe" => (:oh, :oo)
+    "oi" | "oy" => (:aw, :ee)
+    "ou" | "ow" => if rest.starts_with("gh") { (:aw, :aw) } else { (:ah, :oo) }
+    "uy" => (:ah, :ee)
+    else => {
+      letter = vowels.get(0) else return (:uh, :uh)
+      if is_stressed and makes_vowel_long(rest) { return long_vowel(letter) }
+      vowel = short_vowel(letter, rest.starts_with("r"), is_stressed)
+      (vowel, vowel)
+    }
+  }
+}
+
+// Whether the vowel before these letters says its own name, as in "go", "baker" and "night".
+fn makes_vowel_long(rest: Str) -> Bool {
+  rest.is_empty() or rest.starts_with("gh") or rest.get(1) is some('e') or rest[1..] == "ing"
+}
+
+table long_vowel(letter: u8) -> (Vowel, Vowel) {
+  'a'  => (:eh, :ee)
+  'e'  => (:ee, :ee)
+  'o'  => (:oh, :oo)
+  'u'  => (:oo, :oo)
+  else => (:ah, :ee)
+}
+
+table short_vowel(letter: u8, is_before_r: Bool, is_stressed: Bool) -> Vowel {
+  'a' | true  | _     => :ah
+  'a' | false | true  => :a
+  'o' | _     | true  => :aw
+  'o' | _     | false => :oh
+  'y' | _     | false => :ee
+  _   | true  | _     => :er
+  'e' | _     | true  => :eh
+  'i' | _     | _     => :ih
+  'y' | _     | _     => :ih
+  _   | _     | _     => :uh
+}

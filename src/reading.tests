@@ -1,0 +1,75 @@
+// Shows the syllables with hyphens between them, and the stressed ones in capitals.
+fn scansion(sentence: Str) -> Text {
+  var shown = ""
+  for syllable in read(sentence) {
+    text = syllable.spelling.text()
+    shown.add(if syllable.is_stressed { text.upper_ascii() } else { text })
+    shown.add(match syllable.ending {
+      :nothing => "-"
+      :word => " "
+      :clause => "."
+      :question => "?"
+    })
+  }
+
+  shown
+}
+
+test "the spec's sentence" {
+  expect scansion("the baker bought a new hat") == "the BA-ker BOUGHT a NEW HAT."
+  expect read("the baker bought a new hat").map(syllable => syllable.vowel)
+    == [:uh, :eh, :er, :aw, :uh, :oo, :a]
+}
+
+test "silent and sounded e" {
+  expect scansion("baked wanted cakes roses table lonely whale")
+    == "BAKED WAN-ted CAKES RO-ses TA-ble LONE-ly WHALE."
+}
+
+test "vowels side by side" {
+  expect scansion("piano nation going queen away played crying")
+    == "pi-A-no NA-tion GO-ing QUEEN a-WAY PLAYED CRY-ing."
+}
+
+test "punctuation ends a clause, and an apostrophe doesn't end a word" {
+  expect scansion("Well, isn’t it? It's true!") == "WELL.ISNT it?its TRUE."
+}
+
+test "digits, accents, other scripts and words with no vowel all have a rhythm" {
+  expect scansion("27 cats") == "TOO SE-ven CATS."
+  expect scansion("Niccolò") == "nic-CO-lo."
+  expect scansion("hmm") == "HMM."
+  expect read("新しい帽子").size == 5
+  expect read("모자").size == 2
+}
+
+test "there's nothing to say without letters or digits" {
+  expect read(each("", "  ", "?!", "'", "🎩")).is_empty()
+}
+
+test "any text can be read, and ends a clause" (sentence: Text) {
+  if read(sentence).last() is some(last) { expect last.ends_clause() }
+}
+
+table Letter {
+  a
+  e
+  i
+  o
+  u
+  y
+  w
+  q
+  l
+  h
+  t
+  d
+  s
+  n
+  g
+}
+
+test "a word's syllables spell the word" (first: Letter, rest: List<Letter>) {
+  word = first.name + rest.map(letter => letter.name).join("")
+  expect read(word).map(syllable => syllable.spelling.text()).join("") == word
+}
