@@ -1,8 +1,17 @@
 // A sentence with its words worn off: all that's left is each syllable's vowel, stress and the
 // way that the mouth opens into it.
+import ./sound { blend }
 
 // The first three resonances of a man's mouth, in Hz. They are what tells vowels apart.
 pub data Mouth { f1: F64, f2: F64, f3: F64 }
+
+pub fn Mouth.toward(self, other: Mouth, share: F64) -> Mouth {
+  Mouth {
+    f1: blend(@f1, other.f1, share),
+    f2: blend(@f2, other.f2, share),
+    f3: blend(@f3, other.f3, share),
+  }
+}
 
 // `juice` is how much a gossip relishes the vowel. Open ones carry best.
 pub table Vowel | mouth: Mouth                                | juice: Int {

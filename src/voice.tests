@@ -1,0 +1,44 @@
+import ./ears
+import ./syllables { Vowel }
+import ./throats { Register }
+
+fn held(timbre: Timbre, register: Register, vowel: Vowel, pitch: Int) -> List<F64> {
+  var rng = random.new(1)
+  gesture = Gesture { ms: 400, mouth: vowel.mouth, pitch: F64(pitch), loudness: 0.1 }
+  utter(Throat { timbre, register, pitch }, [gesture], edit rng)
+}
+
+test "a voice sings the pitch that it's given" {
+  pitch = each(40, 52, 67, 79)
+  clip = held(each(Timbre.plain, :reedy, :booming, :breathless), :low, :ah, pitch)
+  expect ears.pitch(ears.between(clip, 200, 260)).is_near(F64(pitch), 0.6)
+}
+
+test "every throat is as loud as it's asked to be, whatever the note" {
+  clip = held(each(Timbre.all), each(Register.all), each(Vowel.ah, :ee, :oo), each(43, 62, 84))
+  expect ears.level(ears.between(clip, 100, 400)).is_near(0.1, 0.005)
+}
+
+test "a voice starts and stops without a click" {
+  clip = held(each(Timbre.all), :high, :ah, 60)
+  expect clip.size == (400 + release_ms) * 24
+  expect ears.peak(clip[..12]) < 0.01 and ears.peak(clip.last_items(24)) < 0.001
+}
+
+test "ah has its weight in the middle of the spectrum, and ee at the two ends" {
+  ah = held(:plain, :low, :ah, 45)
+  ee = held(:plain, :low, :ee, 45)
+  expect band(ah, 600, 1300) > band(ee, 600, 1300) + 12.0
+  expect band(ee, 200, 400) > band(ah, 200, 400) + 3.0
+  expect band(ee, 2000, 2300) > band(ah, 2000, 2300) + 6.0
+}
+
+test "a reedy throat is much brighter than a booming one" {
+  reedy = held(:reedy, :low, :ah, 45)
+  booming = held(:booming, :low, :ah, 45)
+  expect band(reedy, 2000, 5000) > band(booming, 2000, 5000) + 6.0
+}
+
+fn band(clip: [F64], from_hz: Int, to_hz: Int) -> F64 {
+  ears.band(ears.between(clip, 200, 260), from_hz, to_hz)
+}
