@@ -1,13 +1,32 @@
-// gossip RUMOR...
+// gossip RUMOR... [-o FILE]
 import cli
+import io
+import random
+import ./delivery
 import ./reading
+import ./sound { Stereo }
+import ./syllables { Syllable }
+import ./throats { Throat }
+import ./voice
+import ./wav
 
-// Races a rumor down both banks of a Venetian canal.
+// Races a rumor down both banks of a Venetian canal, and saves it as a stereo WAV.
 data Options {
   words: List<Text>,  // a harmless sentence, such as "the baker bought a new hat"
+  out: cli.File?,     // where to save the sound (default: gossip.wav)
 }
 
-Options is cli.Cli { words as "RUMOR" }
+Options is cli.Cli { words as "RUMOR", out as "-o --out FILE" }
+
+fn save(sentence: [Syllable], path: Path) {
+  var rng = random.new(0)
+  throat = Throat { timbre: :plain, register: :low, pitch: 45 }
+  clip = voice.utter(throat, delivery.say(sentence, throat, 0.1), edit rng)
+  io.save_or_print(path, add => {
+    add(wav.header(clip.size))
+    add(wav.encode(clip.map(sample => Stereo { left: sample, right: sample })))
+  })
+}
 
 fn main() -> u8 {
   options = cli.read<Options>("gossip") catch e { return cli.report(e) }
@@ -16,6 +35,7 @@ fn main() -> u8 {
     return cli.report(cli.invalid("gossip", "give me a rumor with at least one word in it"))
   }
 
-  Console.print(sentence.map(syllable => syllable.spelling.text()).join("-"))
+  path: Path = if options.out is some(file) { file.path() } else { "gossip.wav" }
+  save(sentence, path) catch e { return io.report(1, "gossip: {e}") }
   0
 }

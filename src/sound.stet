@@ -48,3 +48,6 @@ pub fn Lowpass.pass(edit self, sample: F64) -> F64 {
   @last += @share * (sample - @last)
   @last
 }
+
+// What the two ears hear at one instant.
+pub data Stereo { left: F64 = 0.0, right: F64 = 0.0 }

@@ -159,9 +159,11 @@ fn Tract.tune(edit self, pose: Pose) {
   @formants[4].tune(blend(4500.0, 4100.0, pose.song) * size, 350.0 * damping)
 }
 
+// The highest resonance goes first. Retuning a low one makes a tiny step, which the high ones would
+// amplify into a click if they came after it.
 fn Tract.pass(edit self, buzz: F64) -> F64 {
   var sample = @edge.pass(buzz)
-  for edit formant in @formants { sample = formant.pass(sample) }
+  for at in reverse 0..@formants.size { sample = @formants[at].pass(sample) }
   sample
 }
 
