@@ -1,10 +1,13 @@
 // How a phrase is said: the rhythm, tune and mouth movements of its syllables.
-import ./syllables { Mouth, Onset, Syllable }
+import ./syllables { Mouth, Onset, Syllable, Vowel }
+import ./tellings { Flourish, Level, Telling }
 import ./throats { Throat }
 import ./voice { Gesture }
 
 const onset_ms = 45
 const tail_ms = 40
+const half_turn_ms = 65  // A trill's turn is a note above and then the note itself.
+const trill_width = 3.0  // In semitones. A narrower trill would pass for vibrato.
 
 // The blurred consonant that starts a syllable. It pulls the mouth part of the way to `place`, and
 // its loudness is a share of the vowel's.
@@ -34,10 +37,70 @@ fn pause_ms(syllable: Syllable) -> Int {
   if syllable.ends_clause() { 120 } else { 0 }
 }
 
-// The tune of speech, in semitones above the speaker's own pitch. It sinks as the breath runs out,
-// and jumps up at each stress.
-fn lilt(phrase: [Syllable], at: Int) -> Int {
+// What each level means. `height` is in semitones above the register's tonic. The heights are a
+// stack of thirds that ends on high C, so that the two banks' high notes sound well together.
+data Grade { height: Int, hold_ms: Size, turns: Size }
+
+table grade(level: Level) -> Grade {
+  0 => Grade { height: 0, hold_ms: 0, turns: 0 }
+  1 => Grade { height: 7, hold_ms: 300, turns: 3 }
+  2 => Grade { height: 10, hold_ms: 600, turns: 5 }
+  3 => Grade { height: 14, hold_ms: 900, turns: 7 }
+  4 => Grade { height: 17, hold_ms: 1200, turns: 9 }
+  5 => Grade { height: 21, hold_ms: 1600, turns: 11 }
+  6 => Grade { height: 24, hold_ms: 2100, turns: 13 }
+}
+
+fn hold_ms(flourish: Flourish) -> Size { grade(flourish.longer).hold_ms }
+
+fn turns(flourish: Flourish) -> Size { grade(flourish.trill).turns }
+
+// How long the first `count` syllables of a telling take, whoever says them.
+pub fn length_ms(phrase: [Syllable], telling: Telling, count: Size) -> Size {
+  var total = 0
+  for at, syllable in phrase[..count] {
+    flourish = telling.flourishes[at]
+    total += spoken_ms(syllable) + hold_ms(flourish) + 2 * half_turn_ms * turns(flourish)
+    total += pause_ms(syllable)
+  }
+
+  total
+}
+
+// How far speech is above the speaker's own pitch, in semitones.
+type Lilt = Int where -1 <= it <= 4
+
+// Speech sinks as the breath runs out, and jumps up at each stress.
+fn lilt(phrase: [Syllable], at: Size) -> Lilt {
   1 - 3 * at / phrase.size + if phrase[at].is_stressed { 3 } else { 0 }
+}
+
+// Everybody sings in F major. This returns its first note at or above a pitch.
+fn in_key(pitch: Int) -> Int {
+  if pitch % 12 is 1 | 3 | 6 | 8 | 11 { pitch + 1 } else { pitch }
+}
+
+// A lifted note is handed on at the same pitch, so that a listener hears it being beaten.
+fn pitch(throat: Throat, spoken: Lilt, flourish: Flourish) -> Int {
+  if flourish.higher > 0 { return throat.register.tonic + grade(flourish.higher).height }
+  if flourish.total() > 0 { in_key(throat.pitch + spoken) } else { throat.pitch + spoken }
+}
+
+// Any step up is big enough to hear, even from one throat to the next along a bank.
+pub proof fn steps_are_audible(
+  first: Throat,
+  next: Throat,
+  spoken: Lilt,
+  before: Flourish,
+  after: Flourish,
+) {
+  require first.register == next.register
+  claim if after.higher > before.higher {
+    pitch(next, spoken, after) >= pitch(first, spoken, before) + 3
+  }
+
+  claim if after.longer > before.longer { hold_ms(after) >= hold_ms(before) + 300 }
+  claim if after.trill > before.trill { turns(after) >= turns(before) + 2 }
 }
 
 fn spoken_slide(syllable: Syllable) -> F64 {
@@ -48,22 +111,52 @@ fn spoken_slide(syllable: Syllable) -> F64 {
   }
 }
 
-pub fn say(phrase: [Syllable], throat: Throat, loudness: F64) -> List<Gesture> {
+// Plain syllables are spoken, and exaggerated ones are sung. As those pile up, song seeps into the
+// rest.
+pub fn say(phrase: [Syllable], telling: Telling, throat: Throat, loudness: F64) -> List<Gesture> {
+  fervor = min(1.0, F64(telling.flourishes.sum(flourish => flourish.total())) / 30.0)
   var gestures = List<Gesture>()
   for at, syllable in phrase {
-    vowel = Gesture {
+    flourish = telling.flourishes[at]
+    spoken = Gesture {
       ms: spoken_ms(syllable) - onset_ms - tail_ms,
       mouth: syllable.vowel.mouth,
-      pitch: F64(throat.pitch + lilt(phrase, at)),
+      pitch: F64(pitch(throat, lilt(phrase, at), flourish)),
       slide: spoken_slide(syllable),
       loudness: loudness * if syllable.is_stressed { 1.0 } else { 0.65 },
       swell: 0.85,
+      song: 0.7 * fervor,
     }
 
-    gestures.append([opening(syllable, vowel), vowel])
-    gestures.append(closing(syllable, vowel))
+    vowel: List<Gesture> = if flourish.total() == 0 {
+      [spoken]
+    } else {
+      sing(spoken, flourish, loudness)
+    }
+
+    gestures.push(opening(syllable, vowel[0]))
+    gestures.extend(vowel)
+    gestures.append(closing(syllable, vowel[vowel.size - 1]))
   }
 
+  gestures
+}
+
+// Returns a note that swells for as long as it's held, and then any trill.
+fn sing(spoken: Gesture, flourish: Flourish, loudness: F64) -> List<Gesture> {
+  note = Gesture {
+    ms: spoken.ms + hold_ms(flourish),
+    mouth: spoken.mouth.toward(Vowel.ah.mouth, 0.05 * F64(flourish.higher)),
+    pitch: spoken.pitch,
+    loudness: loudness * (1.15 + 0.04 * F64(flourish.higher)),
+    swell: 1.0 + 0.06 * F64(flourish.longer),
+    song: 1.0,
+  }
+
+  main = Gesture { ..note, ms: half_turn_ms, loudness: note.loudness * note.swell, swell: 1.0 }
+  upper = Gesture { ..main, pitch: main.pitch + trill_width, swell: 0.35 }
+  var gestures: List<Gesture> = [note]
+  for _ in 0..turns(flourish) { gestures.append([upper, main]) }
   gestures
 }
 

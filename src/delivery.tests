@@ -1,13 +1,23 @@
 import random
 import ./ears
 import ./reading
+import ./tellings
 import ./voice
 
 const plain = Throat { timbre: :plain, register: :high, pitch: 55 }
 
-fn spoken(sentence: Str) -> List<F64> {
+fn performed(phrase: [Syllable], telling: Telling) -> List<F64> {
   var rng = random.new(1)
-  voice.utter(plain, say(reading.read(sentence), plain, 0.1), edit rng)
+  voice.utter(plain, say(phrase, telling, plain, 0.1), edit rng)
+}
+
+fn spoken(sentence: Str) -> List<F64> {
+  phrase = reading.read(sentence)
+  performed(phrase, tellings.truth(phrase.size))
+}
+
+fn sung_hat(flourish: Flourish) -> List<F64> {
+  performed(reading.read("hat"), Telling { flourishes: [flourish], twist: none })
 }
 
 // Counts the times that the sound swells up again after a dip.
@@ -35,4 +45,46 @@ test "a statement falls at its end, and a question rises" {
 test "the mouth moves without clicking" {
   clip = spoken("the baker bought a new hat")
   expect every at in 1..clip.size { (clip[at] - clip[at - 1]).abs() < 0.3 }
+}
+
+test "a lifted syllable is heard at its note" {
+  (level, note) = each((1, 67.0), (3, 74.0), (6, 84.0))
+  expect ears.pitch(ears.between(sung_hat(Flourish { higher: level }), 150, 250)).is_near(note, 0.8)
+}
+
+test "a held syllable sounds all the way through" {
+  clip = sung_hat(Flourish { longer: 4 })
+  expect clip.size - spoken("hat").size == 1200 * 24
+  expect count_beats(clip) == 1 and ears.level(ears.between(clip, 1400, 1450)) > 0.1
+}
+
+test "a trill is heard to go up and down once for each turn" {
+  clip = sung_hat(Flourish { higher: 2, trill: 2 })
+  var rises = 0, was_high = false
+  for ms in 100..950 by 10 {
+    is_high = ears.pitch(ears.between(clip, ms, ms + 25)) > 71.5
+    if is_high and not was_high { rises += 1 }
+    was_high = is_high
+  }
+
+  expect rises == 5
+}
+
+test "a telling takes as long as the timetable says" (flourishes: [Flourish; 5]) {
+  phrase = reading.read("well, a new bonnet?")
+  telling = Telling { flourishes: copy flourishes[..], twist: none }
+  expect say(phrase, telling, plain, 0.1).sum(gesture => gesture.ms)
+    == length_ms(phrase, telling, 5)
+}
+
+test "an exaggeration leaves the other syllables' rhythm and tune alone" (flourish: Flourish) {
+  phrase = reading.read("the baker bought a new hat")
+  var telling = tellings.truth(7)
+  before = say(phrase, telling, plain, 0.1).map(gesture => (gesture.ms, gesture.pitch))
+  telling.flourishes[3] = flourish
+  after = say(phrase, telling, plain, 0.1).map(gesture => (gesture.ms, gesture.pitch))
+
+  // A plain syllable has four gestures.
+  expect after.first_items(12) == before.first_items(12)
+  expect after.last_items(12) == before.last_items(12)
 }

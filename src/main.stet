@@ -6,6 +6,7 @@ import ./delivery
 import ./reading
 import ./sound { Stereo }
 import ./syllables { Syllable }
+import ./tellings
 import ./throats { Throat }
 import ./voice
 import ./wav
@@ -21,7 +22,11 @@ Options is cli.Cli { words as "RUMOR", out as "-o --out FILE" }
 fn save(sentence: [Syllable], path: Path) {
   var rng = random.new(0)
   throat = Throat { timbre: :plain, register: :low, pitch: 45 }
-  clip = voice.utter(throat, delivery.say(sentence, throat, 0.1), edit rng)
+  clip = voice.utter(
+    throat,
+    delivery.say(sentence, tellings.truth(sentence.size), throat, 0.1),
+    edit rng,
+  )
   io.save_or_print(path, add => {
     add(wav.header(clip.size))
     add(wav.encode(clip.map(sample => Stereo { left: sample, right: sample })))

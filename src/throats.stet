@@ -28,7 +28,8 @@ pub table Register | size: F64 | tonic: Int {
   high             | 1.17      | 60
 }
 
-// `pitch` is the one that it speaks at.
+// `pitch` is the one that it speaks at, which leaves room below the high notes.
 pub data Throat { timbre: Timbre, register: Register, pitch: Int }
+  where register.tonic - 9 <= pitch < register.tonic
 
 pub fn Throat.size(self) -> F64 { @timbre.size * @register.size }

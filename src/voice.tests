@@ -5,7 +5,7 @@ import ./throats { Register }
 fn held(timbre: Timbre, register: Register, vowel: Vowel, pitch: Int) -> List<F64> {
   var rng = random.new(1)
   gesture = Gesture { ms: 400, mouth: vowel.mouth, pitch: F64(pitch), loudness: 0.1 }
-  utter(Throat { timbre, register, pitch }, [gesture], edit rng)
+  utter(Throat { timbre, register, pitch: register.tonic - 1 }, [gesture], edit rng)
 }
 
 test "a voice sings the pitch that it's given" {
