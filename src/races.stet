@@ -1,0 +1,91 @@
+// The timetable of the race from the first mutter to the cackle.
+import random { Rng }
+import ./banks { Bank, Retelling, Side }
+import ./delivery
+import ./syllables { Syllable }
+import ./tellings
+
+const minute_ms = 60_000
+const opening_ms = 900  // The water has the canal to itself at first.
+pub const cackle_ms = 2900
+pub const max_houses = tellings.max_retellings / 2
+
+// The bridge is at the last of each bank's `houses`.
+pub data Race { left: Bank, right: Bank, houses: Int, winner: Side }
+
+pub fn Race.bank(self, side: Side) -> read Bank {
+  if side is :left { @left } else { @right }
+}
+
+// When the winner reaches the bridge, and the cackle starts.
+pub fn Race.won_ms(self) -> Int { @bank(@winner).latest().ends_ms }
+
+// The loser finishes the retelling that it's in the middle of.
+pub fn Race.over_ms(self) -> Int {
+  max(@won_ms() + cackle_ms, @bank(@winner.other()).latest().ends_ms)
+}
+
+// The winner has sung at every house, and the other bank was still singing when it finished.
+spec fn is_fairly_won(race: Race) -> Bool {
+  (winner, loser) = if race.winner is :left {
+    (race.left, race.right)
+  } else {
+    (race.right, race.left)
+  }
+
+  winner.retellings.size == race.houses
+    and loser.retellings.size <= race.houses
+    and winner.latest().ends_ms <= loser.latest().ends_ms
+}
+
+// A wordier rumor gets a shorter canal, so that it still reaches the bridge within the minute.
+pub fn run(phrase: [Syllable], edit rng: Rng) -> Race {
+  claim is_fairly_won(result)
+  claim result.over_ms() <= 60_000
+
+  for houses in reverse 1..=max_houses {
+    race = run_past(houses, phrase, edit rng)
+    if race.over_ms() <= minute_ms { return race }
+  }
+
+  panic("a phrase is too long to tell even once")
+}
+
+fn run_past(houses: Size, phrase: [Syllable], edit rng: Rng) -> Race {
+  claim is_fairly_won(result)
+
+  mutter = first_mutter(phrase)
+  var left = Bank(mutter), right = Bank(mutter)
+  loop {
+    invariant left.retellings.size <= houses and right.retellings.size <= houses
+
+    // The bank that falls silent first is the next to go on, unless it has run out of houses.
+    if left.latest().ends_ms <= right.latest().ends_ms {
+      if left.retellings.size == houses { return Race { left, right, houses, winner: :left } }
+      left.pass_on(phrase, right, patience_ms(left, right, houses), edit rng)
+    } else {
+      if right.retellings.size == houses { return Race { left, right, houses, winner: :right } }
+      right.pass_on(phrase, left, patience_ms(right, left, houses), edit rng)
+    }
+  }
+}
+
+fn first_mutter(phrase: [Syllable]) -> Retelling {
+  telling = tellings.truth(phrase.size)
+  ends_ms = opening_ms + banks.lead_in_ms + delivery.length_ms(phrase, telling, phrase.size)
+  Retelling { telling, opens_ms: opening_ms, lands_ms: ends_ms, ends_ms }
+}
+
+// Until when a bank's next house waits. The first ones take turns, so that the tune can be learned.
+// The middle ones butt in once they've heard the twist, and the rest just race.
+// Nobody waits past the end of the rival's retelling, or its next would come unheard in between.
+fn patience_ms(bank: Bank, across: Bank, houses: Int) -> Int {
+  percent_run = 100 * bank.retellings.size / houses
+  if percent_run < 20 { return across.latest().ends_ms - banks.lead_in_ms / 2 }
+  if percent_run < 55 { return across.latest().lands_ms }
+
+  // The leader gloats away most of its lead, or the bank that spoke first would always win.
+  is_leading = bank.retellings.size >= across.retellings.size
+  lead_ms = if is_leading { across.latest().ends_ms - bank.latest().ends_ms } else { 0 }
+  bank.latest().ends_ms + lead_ms * 3 / 4
+}
