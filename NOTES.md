@@ -11,3 +11,8 @@
 4. The race is over within a minute, and the cackle goes to the bank that reached the bridge first.
 5. The baker has the last word, alone and small, and says just what I typed, with nothing exaggerated.
 6. The file is a whole stereo WAV that never clips, and the same rumor and seed make the same file.
+
+## Other rules
+- A wordier rumor passes fewer houses, so that it still reaches the bridge in time. A short one passes nine on each bank.
+- The left bank speaks first, and wins a dead heat. The loser finishes the retelling that it's in.
+- Syllables come from rules of thumb for English spelling. Digits are read one at a time, and each letter of another script is one syllable.

@@ -37,6 +37,9 @@ fn pause_ms(syllable: Syllable) -> Int {
   if syllable.ends_clause() { 120 } else { 0 }
 }
 
+// How long a syllable takes with no flourish.
+pub fn plain_ms(syllable: Syllable) -> Int { spoken_ms(syllable) + pause_ms(syllable) }
+
 // What each level means. `height` is in semitones above the register's tonic. The heights are a
 // stack of thirds that ends on high C, so that the two banks' high notes sound well together.
 data Grade { height: Int, hold_ms: Size, turns: Size }
@@ -60,8 +63,7 @@ pub fn length_ms(phrase: [Syllable], telling: Telling, count: Size) -> Size {
   var total = 0
   for at, syllable in phrase[..count] {
     flourish = telling.flourishes[at]
-    total += spoken_ms(syllable) + hold_ms(flourish) + 2 * half_turn_ms * turns(flourish)
-    total += pause_ms(syllable)
+    total += plain_ms(syllable) + hold_ms(flourish) + 2 * half_turn_ms * turns(flourish)
   }
 
   total
