@@ -20,6 +20,7 @@ pub table Timbre | size: F64 | openness: F64 | edge: F64 | air: F64 | rasp: F64 
   hooting    | 0.95 | 0.92 | 700.0  | 0.05 | 0.0  | 0.0  | 5.2 | 0.9
   brassy     | 1.0  | 0.45 | 7000.0 | 0.03 | 0.06 | 0.0  | 5.6 | 0.7
   tearful    | 1.08 | 0.72 | 2200.0 | 0.2  | 0.0  | 0.5  | 4.4 | 1.0
+  tiny       | 1.2  | 0.7  | 2500.0 | 0.15 | 0.0  | 0.15 | 7.0 | 1.1
 }
 
 // `size` is as for a timbre, and `tonic` is the pitch that the register's high notes rise from.

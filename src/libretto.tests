@@ -1,0 +1,18 @@
+import ./reading
+
+test "each kind of exaggeration has its own mark" {
+  var telling = tellings.truth(7)
+  telling.flourishes[1] = Flourish { higher: 2, longer: 3 }
+  telling.flourishes[6] = Flourish { trill: 2 }
+  expect spell(reading.read("the baker bought a new hat"), telling)
+    == "the ^^BAAAAker bought a new ha~~t"
+}
+
+test "the baker says all of a sentence that was too long to race" {
+  rumor = "the baker bought a new hat, ".repeat(5) + "did he?"
+  lines = write(stories.plan(rumor, 0) else panic("no story")).lines().map(line => copy line)
+  expect not lines[0].contains(rumor)
+  expect lines[lines.size - 1].ends_with(rumor)
+}
+
+expect clock(61_999) == "1:01"

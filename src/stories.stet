@@ -1,0 +1,50 @@
+// Everything that is decided about a rumor before any sound is made.
+import fnv
+import random
+import ./banks { Retelling, Side }
+import ./cast { Cast, Neighbor }
+import ./gist
+import ./races { Race }
+import ./reading
+import ./syllables { Syllable }
+
+// The hush between the end of the race and the baker, which lets the echoes die.
+const hush_ms = 1900
+
+// The neighbors race `phrase`, and the baker says `sentence`. `seed` is for the sound's own noise.
+pub data Story {
+  sentence: List<Syllable>,
+  phrase: List<Syllable>,
+  cast: Cast,
+  race: Race,
+  seed: u64,
+}
+
+// One neighbor's moment at the window.
+pub data Turn { side: Side, house: Size, neighbor: Neighbor, retelling: Retelling }
+
+// Returns none if the rumor has no words.
+pub fn plan(rumor: Str, seed: Int) -> Story? {
+  sentence = reading.read(rumor)
+  if sentence.is_empty() { return none }
+
+  // The rumor is part of the seed, so that each gets a cast of its own.
+  var rng = random.new(fnv.hash_64("{seed} {rumor}"))
+  phrase = gist.of(sentence)
+  race = races.run(phrase, edit rng)
+  Story { sentence, phrase, cast: cast.draw(edit rng), race, seed: rng.next() }
+}
+
+// Both banks' turns, in the order that they start.
+pub fn Story.turns(self) -> List<Turn> {
+  var turns = List<Turn>()
+  for side in Side.all {
+    for house, retelling in @race.bank(side).retellings {
+      turns.push(Turn { side, house, neighbor: @cast.at(side, house), retelling })
+    }
+  }
+
+  turns.sorted_by(turn => turn.retelling.opens_ms)
+}
+
+pub fn Story.baker_ms(self) -> Int { @race.over_ms() + hush_ms }

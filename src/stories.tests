@@ -1,0 +1,30 @@
+fn hat_story(seed: Int) -> Story {
+  plan("the baker bought a new hat", seed) else panic("no story")
+}
+
+test "no throat is heard twice" (seed: u32) {
+  throats = hat_story(seed).turns().map(turn => turn.neighbor.throat) + [cast.passerby, cast.baker]
+  expect Set.of(throats.map(throat => (throat.timbre, throat.register))).size == throats.size
+}
+
+test "voices that overlap differ in bank, register and timbre" (seed: u32) {
+  turns = hat_story(seed).turns()
+  for at, earlier in turns {
+    for later in turns[at + 1..] {
+      if later.retelling.opens_ms >= earlier.retelling.ends_ms { continue }
+      expect earlier.side != later.side
+      expect earlier.neighbor.throat.register != later.neighbor.throat.register
+      expect earlier.neighbor.throat.timbre != later.neighbor.throat.timbre
+    }
+  }
+}
+
+test "a bank keeps to one register" (seed: u32) {
+  turns = hat_story(seed).turns()
+  expect Set.of(turns.map(turn => (turn.side, turn.neighbor.throat.register))).size == 2
+}
+
+test "any text with a word in it makes a story" (rumor: Text, seed: Int) {
+  story = plan("{rumor} hat", seed) else panic("no story")
+  expect story.race.houses >= 5
+}
