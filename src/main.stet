@@ -1,18 +1,15 @@
 // gossip RUMOR... [-o FILE] [--seed N]
 import cli
 import io
-import random
-import ./cast
-import ./delivery
+import ./canal
 import ./libretto
-import ./sound { Stereo }
-import ./stories
-import ./syllables { Syllable }
-import ./tellings
-import ./voice
-import ./wav
+import ./score
+import ./sound { samples_per_ms }
+import ./stories { Story }
+import ./wav { FrameCount }
 
-// Races a rumor down both banks of a Venetian canal, and saves it as a stereo WAV.
+// Races a rumor down both banks of a Venetian canal. Saves it as a stereo WAV, and prints who sings
+// what.
 data Options {
   words: List<Text>,  // a harmless sentence, such as "the baker bought a new hat"
   out: cli.File?,     // where to save the sound (default: gossip.wav)
@@ -21,17 +18,15 @@ data Options {
 
 Options is cli.Cli { words as "RUMOR", out as "-o --out FILE", seed as "--seed N" }
 
-fn save(sentence: [Syllable], path: Path) {
-  var rng = random.new(0)
-  throat = cast.passerby
-  clip = voice.utter(
-    throat,
-    delivery.say(sentence, tellings.truth(sentence.size), throat, 0.1),
-    edit rng,
-  )
+fn save(story: Story, frames: FrameCount, path: Path) {
   io.save_or_print(path, add => {
-    add(wav.header(clip.size))
-    add(wav.encode(clip.map(sample => Stereo { left: sample, right: sample })))
+    add(wav.header(frames))
+    canal.play(
+      score.cues(story),
+      score.length_ms(story),
+      story.seed,
+      block => add(wav.encode(block)),
+    )
   })
 }
 
@@ -40,8 +35,11 @@ fn main() -> u8 {
   story = stories.plan(options.words.join(" "), options.seed)
     else return cli.report(cli.invalid("gossip", "give me a rumor with at least one word in it"))
 
+  frames = FrameCount.of(score.length_ms(story) * samples_per_ms)
+    else return cli.report(cli.invalid("gossip", "that rumor is too long for a WAV file to hold"))
+
   path: Path = if options.out is some(file) { file.path() } else { "gossip.wav" }
-  save(story.phrase, path) catch e { return io.report(1, "gossip: {e}") }
+  save(story, frames, path) catch e { return io.report(1, "gossip: {e}") }
   Console.print(libretto.write(story).trim_end())
   0
 }

@@ -1,0 +1,71 @@
+// Turns a story into cues: what sounds, when and where.
+import ./banks { Side }
+import ./cast
+import ./delivery
+import ./sound { blend }
+import ./stories { Story, Turn }
+import ./tellings
+import ./throats { Throat }
+import ./voice { Gesture }
+
+pub type Source = voice(Throat, List<Gesture>)
+
+// Where a sound comes from. With no side, it's in the middle. `echo` is how much of it reaches the
+// walls.
+pub data Place { side: Side?, echo: F64 }
+
+pub data Cue { at_ms: Int, place: Place, source: Source }
+
+const baker_loudness = 0.03
+const closing_ms = 1800
+
+// The baker's speech is voiced in pieces, so that a long one needn't be in memory all at once.
+const syllables_per_piece = 40
+
+pub fn length_ms(story: Story) -> Int {
+  story.baker_ms() + story.sentence.sum(syllable => delivery.plain_ms(syllable)) + closing_ms
+}
+
+// Returns them in the order that they start.
+pub fn cues(story: Story) -> List<Cue> {
+  var all: List<Cue> = [mutter(story)]
+  for turn in story.turns() { all.append(at_window(story, turn)) }
+  all.append(baker(story))
+  all.sorted_by(cue => cue.at_ms)
+}
+
+fn mutter(story: Story) -> Cue {
+  source = story.race.left.source
+  Cue {
+    at_ms: source.starts_ms(),
+    place: Place { side: none, echo: 0.5 },
+    source: :voice(cast.passerby, delivery.say(story.phrase, source.telling, cast.passerby, 0.075)),
+  }
+}
+
+// We listen from the bridge, so the voices get louder and clearer as they come.
+fn at_window(story: Story, turn: Turn) -> List<Cue> {
+  nearness = F64(turn.house + 1) / F64(story.race.houses)
+  place = Place { side: turn.side, echo: blend(1.0, 0.7, nearness) }
+  loudness = blend(0.07, 0.1, nearness)
+  throat = turn.neighbor.throat
+  speech = delivery.say(story.phrase, turn.retelling.telling, throat, loudness)
+  [Cue { at_ms: turn.retelling.starts_ms(), place, source: :voice(throat, speech) }]
+}
+
+fn baker(story: Story) -> List<Cue> {
+  var pieces = List<Cue>(), at_ms = story.baker_ms()
+  for piece in story.sentence.chunks(syllables_per_piece) {
+    truth = tellings.truth(piece.size)
+    speech = delivery.say(piece, truth, cast.baker, baker_loudness)
+    pieces.push(Cue {
+      at_ms,
+      place: Place { side: none, echo: 0.15 },
+      source: :voice(cast.baker, speech),
+    })
+
+    at_ms += delivery.length_ms(piece, truth, piece.size)
+  }
+
+  pieces
+}

@@ -1,0 +1,46 @@
+import ./stories
+
+fn story_of(rumor: Str, seed: Int) -> Story { stories.plan(rumor, seed) else panic("no story") }
+
+fn gestures(cue: Cue) -> List<Gesture> {
+  :voice(_, gestures) = cue.source else return []
+  gestures
+}
+
+fn Cue.ends_ms(self) -> Int { @at_ms + gestures(self).sum(gesture => gesture.ms) }
+
+fn Cue.is_by(self, throat: Throat) -> Bool { @source is :voice(speaker, _) and speaker == throat }
+
+test "the baker speaks last, alone and small, in the first mutter's rhythm and tune" (seed: u32) {
+  story = story_of("the baker bought a new hat", seed)
+  voices = cues(story).filter(cue => cue.source is :voice(..))
+  first = voices[0]
+  last = voices[voices.size - 1]
+  expect first.is_by(cast.passerby) and last.is_by(cast.baker)
+  expect voices[..voices.size - 1].all(cue => cue.ends_ms() + 1000 < last.at_ms)
+  expect last.ends_ms() + 1000 < length_ms(story)
+  expect gestures(last).all(gesture => gesture.loudness <= 0.03 and gesture.song == 0.0)
+  expect gestures(last).map(gesture => (gesture.ms, (gesture.pitch - 59.0).round_to(3)))
+    == gestures(first).map(gesture => (gesture.ms, (gesture.pitch - 46.0).round_to(3)))
+}
+
+test "the baker says every syllable of a long story, without a gap" {
+  story = story_of("the baker bought a new hat, ".repeat(20), 0)
+  pieces = cues(story).filter(cue => cue.is_by(cast.baker))
+  expect pieces.sum(piece => gestures(piece).size) == 4 * 7 * 20
+  expect every at in 1..pieces.size { pieces[at].at_ms == pieces[at - 1].ends_ms() }
+  expect pieces[pieces.size - 1].ends_ms() < length_ms(story)
+}
+
+test "each neighbor sings their own retelling, on time and from their own bank" (seed: u32) {
+  story = story_of("the baker bought a new hat", seed)
+  all = cues(story)
+  for turn in story.turns() {
+    expect all.any(cue => {
+      cue.is_by(turn.neighbor.throat)
+        and cue.place.side == turn.side
+        and cue.at_ms == turn.retelling.starts_ms()
+        and cue.ends_ms() == turn.retelling.ends_ms
+    })
+  }
+}
