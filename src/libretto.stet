@@ -11,7 +11,7 @@ pub fn write(story: Story) -> Text {
   rows.push([clock(race.left.source.starts_ms()), "", "a passerby", "mutters", mutter])
   for turn in story.turns() { rows.push(row(story.phrase, turn)) }
 
-  winner = story.cast.at(race.winner, race.houses - 1)
+  winner = story.winner()
   rows.push([
     clock(race.won_ms()),
     race.winner.name,

@@ -1,7 +1,9 @@
 // Turns a story into cues: what sounds, when and where.
+import random { Rng }
 import ./banks { Side }
 import ./cast
 import ./delivery
+import ./reactions
 import ./sound { blend }
 import ./stories { Story, Turn }
 import ./tellings
@@ -17,6 +19,7 @@ pub data Place { side: Side?, echo: F64 }
 pub data Cue { at_ms: Int, place: Place, source: Source }
 
 const baker_loudness = 0.03
+const held_breath_ms = 80  // Between a gasp and the first syllable.
 const closing_ms = 1800
 
 // The baker's speech is voiced in pieces, so that a long one needn't be in memory all at once.
@@ -28,8 +31,9 @@ pub fn length_ms(story: Story) -> Int {
 
 // Returns them in the order that they start.
 pub fn cues(story: Story) -> List<Cue> {
-  var all: List<Cue> = [mutter(story)]
-  for turn in story.turns() { all.append(at_window(story, turn)) }
+  var rng = random.stream(story.seed, 1), all: List<Cue> = [mutter(story)]
+  for turn in story.turns() { all.append(at_window(story, turn, edit rng)) }
+  all.push(cackle(story, edit rng))
   all.append(baker(story))
   all.sorted_by(cue => cue.at_ms)
 }
@@ -39,18 +43,37 @@ fn mutter(story: Story) -> Cue {
   Cue {
     at_ms: source.starts_ms(),
     place: Place { side: none, echo: 0.5 },
-    source: :voice(cast.passerby, delivery.say(story.phrase, source.telling, cast.passerby, 0.075)),
+    source: :voice(cast.passerby, delivery.say(story.phrase, source.telling, cast.passerby, 0.085)),
   }
 }
 
 // We listen from the bridge, so the voices get louder and clearer as they come.
-fn at_window(story: Story, turn: Turn) -> List<Cue> {
+fn at_window(story: Story, turn: Turn, edit rng: Rng) -> List<Cue> {
   nearness = F64(turn.house + 1) / F64(story.race.houses)
   place = Place { side: turn.side, echo: blend(1.0, 0.7, nearness) }
-  loudness = blend(0.07, 0.1, nearness)
+  loudness = blend(0.085, 0.125, nearness)
   throat = turn.neighbor.throat
   speech = delivery.say(story.phrase, turn.retelling.telling, throat, loudness)
-  [Cue { at_ms: turn.retelling.starts_ms(), place, source: :voice(throat, speech) }]
+  gasp = reactions.gasp(throat, nearness, loudness, edit rng)
+  starts_ms = turn.retelling.starts_ms()
+  [
+    Cue {
+      at_ms: starts_ms - held_breath_ms - reactions.gasp_ms,
+      place,
+      source: :voice(throat, gasp),
+    },
+    Cue { at_ms: starts_ms, place, source: :voice(throat, speech) },
+  ]
+}
+
+fn cackle(story: Story, edit rng: Rng) -> Cue {
+  race = story.race
+  throat = story.winner().throat
+  Cue {
+    at_ms: race.won_ms(),
+    place: Place { side: race.winner, echo: 0.8 },
+    source: :voice(throat, reactions.cackle(throat, 0.2, edit rng)),
+  }
 }
 
 fn baker(story: Story) -> List<Cue> {

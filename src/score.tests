@@ -44,3 +44,31 @@ test "each neighbor sings their own retelling, on time and from their own bank" 
     })
   }
 }
+
+test "each neighbor gasps and then speaks, and a bank has one voice at a time" (seed: u32) {
+  story = story_of("the baker bought a new hat", seed)
+  side = each(Side.all)
+  voices = cues(story).filter(cue => cue.source is :voice(..) and cue.place.side == side)
+  expect every at in 1..voices.size { voices[at - 1].ends_ms() <= voices[at].at_ms }
+  for house in 0..story.race.bank(side).retellings.size {
+    gasp = voices[2 * house]
+    expect gasp.is_by(story.cast.at(side, house).throat)
+    expect gestures(gasp).all(gesture => gesture.voicing < 0.5)
+  }
+}
+
+test "only the bank that finishes first cackles, and within the minute" (seed: u32) {
+  story = story_of(each("hat", "the baker bought a new hat"), seed)
+  side = each(Side.all)
+  ours = story.race.bank(side).retellings
+  theirs = story.race.bank(side.other()).retellings
+  last = story.race.houses - 1
+  our_ms = ours.get(last)?.ends_ms else Int.max_value()
+  their_ms = theirs.get(last)?.ends_ms else Int.max_value()
+  is_first = our_ms < their_ms or (our_ms == their_ms and side is :left)
+
+  voices = cues(story).filter(cue => cue.source is :voice(..) and cue.place.side == side)
+  cackles = voices[2 * ours.size..]
+  expect cackles.size == if is_first { 1 } else { 0 }
+  expect cackles.all(cue => cue.at_ms == our_ms and cue.ends_ms() <= story.race.over_ms() <= 60_000)
+}

@@ -47,4 +47,7 @@ pub fn Story.turns(self) -> List<Turn> {
   turns.sorted_by(turn => turn.retelling.opens_ms)
 }
 
+// The neighbor who gets the rumor to the bridge.
+pub fn Story.winner(self) -> read Neighbor { @cast.at(@race.winner, @race.houses - 1) }
+
 pub fn Story.baker_ms(self) -> Int { @race.over_ms() + hush_ms }
