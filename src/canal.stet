@@ -2,6 +2,7 @@
 import random { Rng }
 import ./banks { Side }
 import ./echo { Walls }
+import ./props
 import ./score { Cue, Place, Source }
 import ./sound { Stereo, samples_per_ms }
 import ./voice
@@ -47,6 +48,8 @@ pub fn play<E>(cues: [Cue], length_ms: Size, seed: u64, add: fn([Stereo]) fails 
 fn record(source: Source, edit rng: Rng) -> List<F64> {
   match source {
     :voice(throat, gestures) => voice.utter(throat, gestures, edit rng)
+    :shutter(loudness) => props.shutter(loudness, edit rng)
+    :lap(loudness) => props.lap(loudness, edit rng)
   }
 }
 

@@ -3,6 +3,7 @@ import random { Rng }
 import ./banks { Side }
 import ./cast
 import ./delivery
+import ./props
 import ./reactions
 import ./sound { blend }
 import ./stories { Story, Turn }
@@ -10,7 +11,7 @@ import ./tellings
 import ./throats { Throat }
 import ./voice { Gesture }
 
-pub type Source = voice(Throat, List<Gesture>)
+pub type Source = voice(Throat, List<Gesture>) | shutter(loudness: F64) | lap(loudness: F64)
 
 // Where a sound comes from. With no side, it's in the middle. `echo` is how much of it reaches the
 // walls.
@@ -35,6 +36,7 @@ pub fn cues(story: Story) -> List<Cue> {
   for turn in story.turns() { all.append(at_window(story, turn, edit rng)) }
   all.push(cackle(story, edit rng))
   all.append(baker(story))
+  all.append(water(length_ms(story), edit rng))
   all.sorted_by(cue => cue.at_ms)
 }
 
@@ -57,6 +59,7 @@ fn at_window(story: Story, turn: Turn, edit rng: Rng) -> List<Cue> {
   gasp = reactions.gasp(throat, nearness, loudness, edit rng)
   starts_ms = turn.retelling.starts_ms()
   [
+    Cue { at_ms: turn.retelling.opens_ms, place, source: :shutter(4.0 * loudness) },
     Cue {
       at_ms: starts_ms - held_breath_ms - reactions.gasp_ms,
       place,
@@ -77,18 +80,35 @@ fn cackle(story: Story, edit rng: Rng) -> Cue {
 }
 
 fn baker(story: Story) -> List<Cue> {
-  var pieces = List<Cue>(), at_ms = story.baker_ms()
+  place = Place { side: none, echo: 0.15 }
+  var at_ms = story.baker_ms()
+  var pieces: List<Cue> = [
+    Cue { at_ms: at_ms - 600, place, source: :shutter(1.5 * baker_loudness) },
+  ]
   for piece in story.sentence.chunks(syllables_per_piece) {
     truth = tellings.truth(piece.size)
     speech = delivery.say(piece, truth, cast.baker, baker_loudness)
-    pieces.push(Cue {
-      at_ms,
-      place: Place { side: none, echo: 0.15 },
-      source: :voice(cast.baker, speech),
-    })
+    pieces.push(Cue { at_ms, place, source: :voice(cast.baker, speech) })
 
     at_ms += delivery.length_ms(piece, truth, piece.size)
   }
 
   pieces
+}
+
+// Waves overlap on one side and then the other, and the last has died by the end.
+fn water(length_ms: Int, edit rng: Rng) -> List<Cue> {
+  var laps = List<Cue>(), at_ms = 0, side = Side.left
+  while at_ms + props.lap_ms <= length_ms {
+    laps.push(Cue {
+      at_ms,
+      place: Place { side, echo: 1.0 },
+      source: :lap(blend(0.012, 0.03, rng.float())),
+    })
+
+    at_ms += rng.between(200, 650)
+    side = side.other()
+  }
+
+  laps
 }

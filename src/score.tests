@@ -72,3 +72,10 @@ test "only the bank that finishes first cackles, and within the minute" (seed: u
   expect cackles.size == if is_first { 1 } else { 0 }
   expect cackles.all(cue => cue.at_ms == our_ms and cue.ends_ms() <= story.race.over_ms() <= 60_000)
 }
+
+test "a shutter bangs for each neighbor" {
+  story = story_of("the baker bought a new hat", 0)
+  bangs = cues(story).filter(cue => cue.source is :shutter(_) and cue.place.side is not none)
+  expect bangs.map(cue => (cue.at_ms, cue.place.side))
+    == story.turns().map(turn => (turn.retelling.opens_ms, some(turn.side)))
+}
