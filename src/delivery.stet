@@ -1,4 +1,5 @@
 // How a phrase is said: the rhythm, tune and mouth movements of its syllables.
+import ./sound { blend }
 import ./syllables { Mouth, Onset, Syllable, Vowel }
 import ./tellings { Flourish, Level, Telling }
 import ./throats { Throat }
@@ -114,7 +115,7 @@ fn spoken_slide(syllable: Syllable) -> F64 {
 }
 
 // Plain syllables are spoken, and exaggerated ones are sung. As those pile up, song seeps into the
-// rest.
+// rest, and they grow louder too, or the rhythm would be lost between the big notes.
 pub fn say(phrase: [Syllable], telling: Telling, throat: Throat, loudness: F64) -> List<Gesture> {
   fervor = min(1.0, F64(telling.flourishes.sum(flourish => flourish.total())) / 30.0)
   var gestures = List<Gesture>()
@@ -125,7 +126,7 @@ pub fn say(phrase: [Syllable], telling: Telling, throat: Throat, loudness: F64) 
       mouth: syllable.vowel.mouth,
       pitch: F64(pitch(throat, lilt(phrase, at), flourish)),
       slide: spoken_slide(syllable),
-      loudness: loudness * if syllable.is_stressed { 1.0 } else { 0.65 },
+      loudness: loudness * blend(if syllable.is_stressed { 1.0 } else { 0.65 }, 1.3, fervor),
       swell: 0.85,
       song: 0.7 * fervor,
     }
@@ -148,7 +149,7 @@ pub fn say(phrase: [Syllable], telling: Telling, throat: Throat, loudness: F64) 
 fn sing(spoken: Gesture, flourish: Flourish, loudness: F64) -> List<Gesture> {
   note = Gesture {
     ms: spoken.ms + hold_ms(flourish),
-    mouth: spoken.mouth.toward(Vowel.ah.mouth, 0.05 * F64(flourish.higher)),
+    mouth: spoken.mouth.toward(Vowel.ah.mouth, 0.15 + 0.04 * F64(flourish.higher)),
     pitch: spoken.pitch,
     loudness: loudness * (1.15 + 0.04 * F64(flourish.higher)),
     swell: 1.0 + 0.06 * F64(flourish.longer),

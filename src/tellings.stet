@@ -121,7 +121,8 @@ fn juiciest(phrase: [Syllable], previous: Telling, way: Exaggeration, edit rng: 
     flourish = previous.flourishes[at]
     var juice = syllable.vowel.juice + rng.below(4) - flourish.total() / 3
     if syllable.is_stressed { juice += 6 }
-    if syllable.ends_clause() { juice += 2 }
+    if syllable.ends_clause() { juice += 1 }
+    if previous.twist?.at == at { juice -= 3 }
     if flourish.level(way) > 0 { juice -= 3 }
     if way is :higher and flourish.longer + flourish.trill > 0 { juice += 3 }
     juices.push(juice)

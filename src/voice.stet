@@ -127,7 +127,14 @@ fn snap_rounding(phase: F64, step: F64) -> F64 {
 }
 
 // The tube from the folds to the lips, as a chain of resonances.
-type Tract { throat: Throat, edge: Lowpass, formants: List<Resonator> }
+// `ring` is beside the chain and not in it, so that even a dark vowel has something to carry it.
+type Tract {
+  throat: Throat,
+  edge: Lowpass,
+  formants: List<Resonator>,
+  ring: Resonator,
+  ring_share: F64 = 0.0,
+}
 
 // The first five resonances move. The others stand evenly up to the top of the spectrum, as a
 // tube's do, and without them the voice would sound as if it came through a wall.
@@ -140,7 +147,8 @@ fn Tract.new(throat: Throat) -> Tract {
     formants.push(Resonator(blend(lowest, top, (F64(at) + 0.5) / F64(count)), 900.0))
   }
 
-  Tract { throat, edge: Lowpass(throat.timbre.edge), formants }
+  ring = Resonator(2800.0 * throat.size(), 380.0)
+  Tract { throat, edge: Lowpass(throat.timbre.edge), formants, ring }
 }
 
 fn Tract.tune(edit self, pose: Pose) {
@@ -150,21 +158,25 @@ fn Tract.tune(edit self, pose: Pose) {
   // On a high note, a singer drops the jaw to keep the first resonance above the pitch.
   f1 = max(pose.mouth.f1 * size, 1.08 * hertz(pose.pitch))
   f2 = max(pose.mouth.f2 * size, f1 + 250.0)
-  @formants[0].tune(f1, (55.0 + 0.2 * hertz(pose.pitch)) * damping)
-  @formants[1].tune(f2, (80.0 + 0.1 * hertz(pose.pitch)) * damping)
+
+  // They widen as the harmonics spread out, or just one would whistle above the rest.
+  @formants[0].tune(f1, (40.0 + 0.45 * hertz(pose.pitch)) * damping)
+  @formants[1].tune(f2, (70.0 + 0.25 * hertz(pose.pitch)) * damping)
   @formants[2].tune(pose.mouth.f3 * size, 150.0 * damping)
 
   // Pulling the next two down toward the third gives a trained voice its ring.
   @formants[3].tune(blend(3500.0, 3100.0, pose.song) * size, 220.0 * damping)
   @formants[4].tune(blend(4500.0, 4100.0, pose.song) * size, 350.0 * damping)
+  @ring_share = max(@throat.timbre.twang, 0.5 * pose.song)
 }
 
 // The highest resonance goes first. Retuning a low one makes a tiny step, which the high ones would
 // amplify into a click if they came after it.
 fn Tract.pass(edit self, buzz: F64) -> F64 {
-  var sample = @edge.pass(buzz)
+  source = @edge.pass(buzz)
+  var sample = source
   for at in reverse 0..@formants.size { sample = @formants[at].pass(sample) }
-  sample
+  sample + @ring_share * (@ring.pass(source) - source)
 }
 
 // A note that lands on a resonance comes out many times louder than its neighbor. This measures

@@ -42,3 +42,10 @@ test "a reedy throat is much brighter than a booming one" {
 fn band(clip: [F64], from_hz: Int, to_hz: Int) -> F64 {
   ears.band(ears.between(clip, 200, 260), from_hz, to_hz)
 }
+
+test "singing puts a ring on a dark vowel" {
+  var rng = random.new(1)
+  gesture = Gesture { ms: 400, mouth: Vowel.oo.mouth, pitch: 45.0, loudness: 0.1, song: 1.0 }
+  sung = utter(Throat { timbre: :plain, register: :low, pitch: 45 }, [gesture], edit rng)
+  expect band(sung, 2400, 3200) > band(held(:plain, :low, :oo, 45), 2400, 3200) + 12.0
+}
