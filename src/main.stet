@@ -11,14 +11,14 @@ import ./wav { FrameCount }
 // Races a rumor down both banks of a Venetian canal. Saves it as a stereo WAV, and prints who sings
 // what.
 data Options {
-  words: List<Text>,  // a harmless sentence, such as "the baker bought a new hat"
-  out: cli.File?,     // where to save the sound (default: gossip.wav)
-  seed: Int = 0,      // another number gives another cast and another race
+  words: List<Text>,     // a harmless sentence, such as "the baker bought a new hat"
+  out: cli.FileOrDash?,  // where to save the sound, if not in gossip.wav
+  seed: Int = 0,         // another number gives another cast and another race
 }
 
 Options is cli.Cli { words as "RUMOR", out as "-o --out FILE", seed as "--seed N" }
 
-fn save(story: Story, frames: FrameCount, path: Path) {
+fn save(story: Story, frames: FrameCount, path: Path?) {
   io.save_or_print(path, add => {
     add(wav.header(frames))
     canal.play(
@@ -38,8 +38,12 @@ fn main() -> u8 {
   frames = FrameCount.of(score.length_ms(story) * samples_per_ms)
     else return cli.report(cli.invalid("gossip", "that rumor is too long for a WAV file to hold"))
 
-  path: Path = if options.out is some(file) { file.path() } else { "gossip.wav" }
+  path: Path? = if options.out is some(file) { file.path() } else { "gossip.wav" }
   save(story, frames, path) catch e { return io.report(1, "gossip: {e}") }
-  Console.print(libretto.write(story).trim_end())
+
+  // The libretto mustn't end up inside a WAV that's being piped.
+  is_piped = options.out is some(file) and file.text() is "-" | "/dev/stdout" | "/dev/fd/1"
+  text = libretto.write(story)
+  if is_piped { io.print_error(text.trim_end()) } else { Console.print(text.trim_end()) }
   0
 }

@@ -8,3 +8,25 @@ code=0
 "$PROGRAM" '?!' 2> err || code=$?
 test "$code" = 2
 grep -q 'at least one word' err
+test ! -e gossip.wav
+
+# The same rumor makes the same file, quoted or not and saved or piped. Another seed doesn't.
+"$PROGRAM" 'the baker bought a new hat' > libretto
+"$PROGRAM" the baker bought a new hat -o - > piped.wav 2> piped-libretto
+cmp gossip.wav piped.wav
+cmp libretto piped-libretto
+"$PROGRAM" the baker bought a new hat --seed 1 -o other.wav > /dev/null
+if cmp -s gossip.wav other.wav; then exit 1; fi
+
+# A quarter of an hour's story still reaches the bridge within the minute.
+"$PROGRAM" $(yes 'the baker bought a new hat,' | head -n 600) -o long.wav > libretto
+grep -Eq '^ *(0:[0-9]+) .* cackles' libretto
+test "$(wc -c < long.wav)" -gt $((15 * 60 * 24000 * 4))
+
+# More than a WAV can hold is refused before anything is written.
+digits=$(yes 7777777777 | head -n 10000 | tr -d '\n')
+code=0
+"$PROGRAM" "$digits" "$digits" -o huge.wav 2> err || code=$?
+test "$code" = 2
+grep -q 'too long for a WAV' err
+test ! -e huge.wav

@@ -1,0 +1,45 @@
+#!/usr/bin/env python3
+"""Reads the built program's WAV with Python's own reader, and listens for the shape of the story."""
+import array
+import math
+import os
+import subprocess
+import wave
+
+printed = subprocess.check_output([os.environ["PROGRAM"], "the baker bought a new hat"], text=True)
+lines = printed.splitlines()
+
+with wave.open("gossip.wav") as file:
+    assert (file.getnchannels(), file.getsampwidth()) == (2, 2)
+    rate = file.getframerate()
+    assert os.path.getsize("gossip.wav") == 44 + 4 * file.getnframes()
+    samples = array.array("h", file.readframes(file.getnframes()))
+
+ears = {"left": samples[0::2], "right": samples[1::2]}
+
+
+def level(side, start, seconds):
+    heard = ears[side][int(start * rate):int((start + seconds) * rate)]
+    return math.sqrt(sum(sample * sample for sample in heard) / len(heard))
+
+
+def second_of(line):
+    minutes, seconds = line.split()[0].split(":")
+    return 60 * int(minutes) + int(seconds)
+
+
+assert max(map(abs, samples)) < 32767, "it clips"
+assert max(map(abs, samples[:20] + samples[-20:])) < 30, "it starts or ends with a click"
+
+# The first two neighbors take turns, one in each ear.
+assert level("left", second_of(lines[1]) + 1, 0.5) > 3 * level("right", second_of(lines[1]) + 1, 0.5)
+assert level("right", second_of(lines[2]) + 1, 0.5) > 3 * level("left", second_of(lines[2]) + 1, 0.5)
+
+for side in ears:
+    water = level(side, 0, 1.3)
+    mutter = level(side, 1.5, 1.3)
+    opera = level(side, second_of(lines[-2]) - 3, 3)
+    baker = level(side, len(ears[side]) / rate - 3.2, 1.2)
+    assert water > 20, "there's no water"
+    assert 3 * water < baker < mutter / 2, "the baker should be small, but heard"
+    assert opera > 2 * mutter, "both banks should end at the top of their voices"
