@@ -13,7 +13,7 @@ const weak_prefixes: List<Text> = ["a", "be", "con", "de", "dis", "ex", "for", "
 const suffixes_after_silent_e: List<Text> = ["", "ly", "ful", "less", "ment", "ness", "thing"]
 
 const digit_names: List<Text> = [
-  "zero", "wun", "too", "three", "four", "five", "six", "seven", "eight", "nine",
+  "zero", "one", "two", "three", "four", "five", "six", "seven", "eight", "nine",
 ]
 
 // A letter of another script is read as one of these, so that any language has a rhythm.

@@ -36,7 +36,7 @@ test "punctuation ends a clause, and an apostrophe doesn't end a word" {
 }
 
 test "digits, accents, other scripts and words with no vowel all have a rhythm" {
-  expect scansion("27 cats") == "TOO SE-ven CATS."
+  expect scansion("27 cats") == "TWO SE-ven CATS."
   expect scansion("Niccolò") == "nic-CO-lo."
   expect scansion("hmm") == "HMM."
   expect read("新しい帽子").size == 5
