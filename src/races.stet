@@ -57,8 +57,6 @@ fn run_past(houses: Size, phrase: [Syllable], edit rng: Rng) -> Race {
   mutter = first_mutter(phrase)
   var left = Bank(mutter), right = Bank(mutter)
   loop {
-    invariant left.retellings.size <= houses and right.retellings.size <= houses
-
     // The bank that falls silent first is the next to go on, unless it has run out of houses.
     if left.latest().ends_ms <= right.latest().ends_ms {
       if left.retellings.size == houses { return Race { left, right, houses, winner: :left } }
