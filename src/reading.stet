@@ -42,7 +42,7 @@ fn split_words(sentence: Str) -> List<Word> {
       letters.push_char(c)
     } else if unicode.is_letter(c) {
       letters.add(stand_ins[Int(c) % stand_ins.size])
-    } else if c is not '\'' | '’' {
+    } else if not is_silent_in_word(c) {
       if not letters.is_empty() {
         words.push(Word { letters: replace(edit letters, ""), ending: :word })
       }
@@ -51,16 +51,24 @@ fn split_words(sentence: Str) -> List<Word> {
         words.push(Word { letters: digit_names[digit], ending: :word })
       }
 
-      if punctuation(c) is some(ending) and edit words.last() is some(last) { last.ending = ending }
+      // A question stays one whatever marks follow it, as in "really?!".
+      if punctuation(c) is some(ending) and edit words.last() is some(last) {
+        if last.ending is not :question { last.ending = ending }
+      }
     }
   }
 
   words
 }
 
+// Apostrophes and the vowel signs of other scripts add no syllable, and don't end their word.
+fn is_silent_in_word(c: Char) -> Bool {
+  c is '\'' | '’' or unicode.category(c) is :nonspacing_mark | :spacing_mark
+}
+
 fn punctuation(c: Char) -> Ending? {
   match c {
-    '?' | '？' => :question
+    '?' | '？' | '؟' | '‽' | '⁇' | '⁈' | '⁉' => :question
     ',' | '.' | ';' | ':' | '!' | '…' | '—' | '。' | '、' | '，' => :clause
     else => none
   }

@@ -35,6 +35,16 @@ test "punctuation ends a clause, and an apostrophe doesn't end a word" {
   expect scansion("Well, isn’t it? It's true!") == "WELL.ISNT it?its TRUE."
 }
 
+test "a question stays one, whatever other marks are beside it" {
+  marks = each("?!", "!?", "?...", "?”,", "? !", "？！", "‽", "⁈", "⁉", "⁇", "؟")
+  expect scansion("did he really{marks}") == "DID he REAL-ly?"
+  expect scansion("what{marks} no") == "WHAT?NO."
+}
+
+test "a vowel sign doesn't break its word" {
+  expect read("नमस्ते दुनिया").count(syllable => syllable.ends_word()) == 2
+}
+
 test "digits, accents, other scripts and words with no vowel all have a rhythm" {
   expect scansion("27 cats") == "TWO SE-ven CATS."
   expect scansion("Niccolò") == "nic-CO-lo."

@@ -1,4 +1,6 @@
+import ./rumors { Rumor }
 import ./stories
+import ./syllables { Vowel }
 
 fn story_of(rumor: Str, seed: Int) -> Story { stories.plan(rumor, seed) else panic("no story") }
 
@@ -22,6 +24,33 @@ test "the baker speaks last, alone and small, in the first mutter's rhythm and t
   expect gestures(last).all(gesture => gesture.loudness <= 0.03 and gesture.song == 0.0)
   expect gestures(last).map(gesture => (gesture.ms, (gesture.pitch - 59.0).round_to(3)))
     == gestures(first).map(gesture => (gesture.ms, (gesture.pitch - 46.0).round_to(3)))
+}
+
+// Writes down plain speech as rumors.tests does. A plain syllable has four gestures.
+fn transcribe(speech: [Gesture]) -> Text {
+  var heard = List<Text>()
+  for syllable in speech.chunks(4) {
+    [_, middle, _, pause] = syllable else panic("a syllable is cut short")
+    vowel = Vowel.all.first_where(known => known.mouth == middle.mouth) else panic("no such vowel")
+    is_stressed = middle.loudness > 0.9 * baker_loudness
+    mark = if pause.ms == 0 { "" } else if middle.slide > 0.0 { "?" } else { "." }
+    heard.push("{if is_stressed { vowel.name.upper_ascii() } else { copy vowel.name }}{mark}")
+  }
+
+  heard.join(" ")
+}
+
+fn baker_says(rumor: Str, seed: Int) -> Text {
+  pieces = cues(story_of(rumor, seed)).filter(cue => cue.is_by(cast.baker))
+  transcribe(pieces.flat_map(piece => gestures(piece)))
+}
+
+test "the baker says what was typed" (rumor: Rumor, seed: Int) {
+  expect baker_says(rumor.typed(), seed) == rumor.heard()
+}
+
+test "the baker asks a question that ends in ?!" {
+  expect baker_says("did he really?!", 0) == "IH uh EE ee?"
 }
 
 test "the baker says every syllable of a long story, without a gap" {

@@ -1,0 +1,42 @@
+// Rumors for a test to draw, from one syllable to far more than the neighbors can race.
+
+// `heard` is worked out by hand: the vowel of each syllable, in capitals if it's stressed.
+pub table Word | typed: Str  | heard: Str {
+  hat          | "hat"       | "A"
+  the          | "the"       | "uh"
+  baker        | "Baker"     | "EH er"
+  bought       | "BOUGHT"    | "AW"
+  isnt         | "isn’t"     | "IH"
+  piano        | "piano"     | "ih A oh"
+  gondolier    | "gondolier" | "AW oh ee"
+  nine         | "9"         | "AH"
+  hmm          | "hmm"       | "UH"
+}
+
+// What follows a word. It's heard as a fall and a pause (.), a rise and a pause (?) or nothing.
+pub table Gap | typed: Str | heard: Str {
+  space       | " "        | ""
+  hyphen      | "-"        | ""
+  emoji       | " 🎩 "     | ""
+  comma       | ", "       | "."
+  shout       | "!! "      | "."
+  question    | "? "       | "?"
+  disbelief   | "?! "      | "?"
+  outrage     | "!? "      | "?"
+  quoted      | "?\", "    | "?"
+}
+
+// `words` are said `times` over, which is how a rumor gets long.
+pub data Rumor { words: List<(Word, Gap)>, times: Int }
+  where 1 <= words.size <= 16 and 1 <= times <= 8
+
+pub fn Rumor.typed(self) -> Text {
+  @words.map(((word, gap)) => word.typed + gap.typed).join("").repeat(@times)
+}
+
+// The end of a rumor falls, even with no full stop.
+pub fn Rumor.heard(self) -> Text {
+  once = @words.map(((word, gap)) => "{word.heard}{gap.heard} ").join("")
+  heard = once.repeat(@times).trim_end()
+  if heard.ends_with(".") or heard.ends_with("?") { copy heard } else { "{heard}." }
+}
