@@ -3,7 +3,9 @@
 import random { Rng }
 import ./delivery
 import ./syllables { Syllable }
-import ./tellings { Telling, grows_from }
+import ./tellings {
+  Telling, goes_no_further, grows_from, levels_used, max_retellings, top_level, total_levels,
+}
 
 pub type Side = left | right
 
@@ -16,6 +18,21 @@ pub const lead_in_ms = 520
 
 // How much of the exaggerated syllable has to be sung before the other bank gets the point.
 const recognition_ms = 130
+
+// A neighbor takes less than this to get to the shutter.
+const dawdle_ms = 120
+
+// The longest that a phrase can take to say plainly. `gist` cuts a sentence down to fit.
+pub const max_phrase_ms = 5210
+
+pub spec fn is_raceable(phrase: [Syllable]) -> Bool {
+  phrase.size > 0 and delivery.plain_length_ms(phrase) <= max_phrase_ms
+}
+
+// The most that a bank's first, second or later house can add to the race.
+pub spec fn longest_turn_ms(house: Int) -> Int {
+  dawdle_ms + lead_in_ms + max_phrase_ms + house * top_level * delivery.max_level_ms
+}
 
 pub data Retelling {
   telling: Telling,
@@ -30,6 +47,15 @@ pub fn Retelling.starts_ms(self) -> Int { @opens_ms + lead_in_ms }
 pub type Bank { pub readonly source: Retelling, pub readonly retellings: List<Retelling> = [] }
   claim if @retellings.size > 0 { follows(@source, @retellings[0]) }
   claim every at in 1..@retellings.size { follows(@retellings[at - 1], @retellings[at]) }
+  // No exaggeration is ever taken back.
+  claim goes_no_further(@source.telling, last_of(@source, @retellings).telling)
+  claim every retelling in @retellings {
+    goes_no_further(retelling.telling, last_of(@source, @retellings).telling)
+  }
+
+spec fn last_of(source: Retelling, retellings: [Retelling]) -> Retelling {
+  retellings.last() else source
+}
 
 // A neighbor hears next door out, and adds one exaggeration.
 spec fn follows(before: Retelling, after: Retelling) -> Bool {
@@ -51,14 +77,33 @@ pub fn Bank.heard_by(self, ms: Int) -> read Telling {
   @source.telling
 }
 
+// The bank's latest version is of this phrase, and no more exaggerated than its houses could make
+// it.
+pub spec fn is_telling(bank: Bank, phrase: [Syllable]) -> Bool {
+  latest = bank.latest()
+  latest.telling.flourishes.size == phrase.size
+    and total_levels(latest.telling) <= top_level * bank.retellings.size
+    and 0 <= latest.lands_ms <= latest.ends_ms
+}
+
 // Opens the next house's shutter, no sooner than `earliest_ms`.
 pub fn Bank.pass_on(edit self, phrase: [Syllable], across: Bank, earliest_ms: Int, edit rng: Rng) {
-  claim @retellings.size == old @retellings.size + 1
+  proved require is_raceable(phrase) and is_telling(self, phrase)
+  proved require levels_used(@latest().telling, across.latest().telling) < max_retellings
+  proved require @retellings.size < max_retellings
+  proved require max(@latest().ends_ms, earliest_ms) <= 1_000_000  // So that no sum overflows.
+  claim never panics
+  claim @retellings.size == old @retellings.size + 1 and is_telling(self, phrase)
+  claim levels_used(@latest().telling, across.latest().telling)
+    <= levels_used((old self).latest().telling, across.latest().telling) + 1
+  claim @latest().ends_ms
+    <= max((old self).latest().ends_ms, earliest_ms) + longest_turn_ms(@retellings.size)
 
-  opens_ms = max(@latest().ends_ms, earliest_ms) + rng.below(120)
+  opens_ms = max(@latest().ends_ms, earliest_ms) + rng.below(dawdle_ms)
   starts_ms = opens_ms + lead_in_ms
   telling = tellings.retell(phrase, @latest().telling, across.heard_by(starts_ms), edit rng)
   twist = telling.twist else panic("a retelling has a twist")
+  proof delivery.bounds_of_length(phrase, telling, twist.at)
   lands_ms = starts_ms + delivery.length_ms(phrase, telling, twist.at) + recognition_ms
   ends_ms = starts_ms + delivery.length_ms(phrase, telling, phrase.size)
   @retellings.push(Retelling { telling, opens_ms, lands_ms, ends_ms })

@@ -1,7 +1,7 @@
 // How a phrase is said: the rhythm, tune and mouth movements of its syllables.
 import ./sound { blend }
 import ./syllables { Mouth, Onset, Syllable, Vowel }
-import ./tellings { Flourish, Level, Telling }
+import ./tellings { Flourish, Level, Telling, total_levels }
 import ./throats { Throat }
 import ./voice { Gesture }
 
@@ -59,15 +59,33 @@ fn hold_ms(flourish: Flourish) -> Size { grade(flourish.longer).hold_ms }
 
 fn turns(flourish: Flourish) -> Size { grade(flourish.trill).turns }
 
-// How long the first `count` syllables of a telling take, whoever says them.
-pub fn length_ms(phrase: [Syllable], telling: Telling, count: Size) -> Size {
-  var total = 0
-  for at, syllable in phrase[..count] {
-    flourish = telling.flourishes[at]
-    total += plain_ms(syllable) + hold_ms(flourish) + 2 * half_turn_ms * turns(flourish)
-  }
+fn added_ms(flourish: Flourish) -> Size { hold_ms(flourish) + 2 * half_turn_ms * turns(flourish) }
 
-  total
+pub fn plain_length_ms(phrase: [Syllable]) -> Int {
+  claim never panics
+  claim 135 * phrase.size <= result <= 450 * phrase.size
+
+  phrase.sum(syllable => plain_ms(syllable))
+}
+
+// How long the first `count` syllables of a telling take, whoever says them.
+pub fn length_ms(phrase: [Syllable], telling: Telling, count: Size) -> Int {
+  require count <= phrase.size, count <= telling.flourishes.size
+  claim never panics
+
+  plain_length_ms(phrase[..count]) + telling.flourishes[..count].sum(flourish => added_ms(flourish))
+}
+
+// No level of any exaggeration adds more time than this.
+pub const max_level_ms = 400
+
+// A telling lasts at least a syllable beyond the start of any of its syllables, and only its
+// exaggerations make it longer than the phrase.
+pub proof fn bounds_of_length(phrase: [Syllable], telling: Telling, at: Size) {
+  require at < phrase.size == telling.flourishes.size
+  claim length_ms(phrase, telling, at) + 135 <= length_ms(phrase, telling, phrase.size)
+  claim length_ms(phrase, telling, phrase.size)
+    <= plain_length_ms(phrase) + max_level_ms * total_levels(telling)
 }
 
 // How far speech is above the speaker's own pitch, in semitones.

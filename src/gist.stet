@@ -1,5 +1,6 @@
 // The part of a sentence that the neighbors pass on.
-import ./delivery
+import ./banks { is_raceable }
+import ./delivery { plain_length_ms }
 import ./syllables { Syllable }
 
 // If a phrase took longer to say, a minute would hold too few retellings to reach an opera.
@@ -7,12 +8,24 @@ const max_ms = 5000
 
 // Returns the whole of an ordinary sentence, and the juiciest stretch of a long one.
 pub fn of(sentence: [Syllable]) -> List<Syllable> {
-  if sentence.sum(syllable => delivery.plain_ms(syllable)) <= max_ms { return copy sentence }
+  proved require sentence.size > 0
+  claim never panics
+  claim is_raceable(result)
+  claim if plain_length_ms(sentence) <= 5000 { result == sentence }
+
+  if plain_length_ms(sentence) <= max_ms { return copy sentence }
 
   var best = sentence[..0], best_appeal = -1
   for from in 0..sentence.size {
+    invariant plain_length_ms(best) <= max_ms
+    invariant if best.size == 0 { from == 0 and best_appeal == -1 }
+
     var ms = 0
     for to in from + 1..=sentence.size {
+      invariant ms == plain_length_ms(sentence[from..to - 1]) and ms <= max_ms
+      invariant plain_length_ms(best) <= max_ms
+      invariant if best.size == 0 { from == 0 and best_appeal == -1 and ms < max_ms / 2 }
+
       ms += delivery.plain_ms(sentence[to - 1])
       if ms > max_ms { break }
       if ms >= max_ms / 2 and appeal(sentence, from, to) > best_appeal {

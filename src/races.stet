@@ -1,12 +1,13 @@
 // The timetable of the race from the first mutter to the cackle.
 import random { Rng }
-import ./banks { Bank, Retelling, Side }
+import ./banks { Bank, Retelling, Side, is_raceable, is_telling, longest_turn_ms }
 import ./delivery
 import ./syllables { Syllable }
-import ./tellings
+import ./tellings { levels_used }
 
 const minute_ms = 60_000
 const opening_ms = 900  // The water has the canal to itself at first.
+const latest_start_ms = opening_ms + banks.lead_in_ms + banks.max_phrase_ms  // The mutter's end.
 pub const cackle_ms = 2900
 pub const max_houses = tellings.max_retellings / 2
 
@@ -40,23 +41,43 @@ spec fn is_fairly_won(race: Race) -> Bool {
 
 // A wordier rumor gets a shorter canal, so that it still reaches the bridge within the minute.
 pub fn run(phrase: [Syllable], edit rng: Rng) -> Race {
+  proved require is_raceable(phrase)
+  claim never panics
+  claim terminates
   claim is_fairly_won(result)
   claim result.over_ms() <= 60_000
+  claim 2 <= result.houses <= max_houses
 
   for houses in reverse 1..=max_houses {
+    invariant houses >= 2  // Two houses always fit in the minute.
+
     race = run_past(houses, phrase, edit rng)
     if race.over_ms() <= minute_ms { return race }
   }
 
-  panic("a phrase is too long to tell even once")
+  panic("a phrase is too long to race")
 }
 
 fn run_past(houses: Size, phrase: [Syllable], edit rng: Rng) -> Race {
-  claim is_fairly_won(result)
+  proved require is_raceable(phrase) and 1 <= houses <= max_houses
+  claim never panics
+  claim terminates
+  claim is_fairly_won(result) and result.houses == houses
+  claim 0 <= result.won_ms()
+  claim max(result.left.latest().ends_ms, result.right.latest().ends_ms)
+    <= latest_start_ms + 2 * houses * longest_turn_ms(houses)
 
   mutter = first_mutter(phrase)
   var left = Bank(mutter), right = Bank(mutter)
   loop {
+    decreases 2 * houses - left.retellings.size - right.retellings.size
+    invariant is_telling(left, phrase) and left.retellings.size <= houses
+    invariant is_telling(right, phrase) and right.retellings.size <= houses
+    invariant levels_used(left.latest().telling, right.latest().telling)
+      <= left.retellings.size + right.retellings.size
+    invariant max(left.latest().ends_ms, right.latest().ends_ms)
+      <= latest_start_ms + (left.retellings.size + right.retellings.size) * longest_turn_ms(houses)
+
     // The bank that falls silent first is the next to go on, unless it has run out of houses.
     if left.latest().ends_ms <= right.latest().ends_ms {
       if left.retellings.size == houses { return Race { left, right, houses, winner: :left } }

@@ -1,15 +1,13 @@
+import ./gist
 import ./reading
+import ./rumors { Rumor, each_rumor }
 import ./tellings { Exaggeration }
 
-table Rumor | text: Str {
-  word      | "hat"
-  hat       | "the baker bought a new hat"
-  wordy     | "did you hear that the gondolier's mother was seen in the market today?"
-}
+const hat = "the baker bought a new hat"
 
-fn race_of(rumor: Rumor, seed: Int) -> Race {
+fn race_of(rumor: Str, seed: Int) -> Race {
   var rng = random.new(seed)
-  run(reading.read(rumor.text), edit rng)
+  run(gist.of(reading.read(rumor)), edit rng)
 }
 
 fn expect_each_twist_to_outdo(race: Race) {
@@ -26,13 +24,17 @@ fn expect_each_twist_to_outdo(race: Race) {
 }
 
 test "each twist beats all that was heard from the other bank" (rumor: Rumor, seed: u32) {
-  expect_each_twist_to_outdo(race_of(rumor, seed))
+  expect_each_twist_to_outdo(race_of(each_rumor(rumor), seed))
 }
 
 test "the banks begin by taking turns, and end by singing at once" (rumor: Rumor, seed: u32) {
-  race = race_of(rumor, seed)
+  race = race_of(each_rumor(rumor), seed)
   expect race.left.retellings[0].ends_ms <= race.right.retellings[0].starts_ms()
-  expect race.right.retellings[0].ends_ms <= race.left.retellings[1].starts_ms()
+
+  // On the shortest canal, the second house is already one of the middle ones, which butt in.
+  answer = race.right.retellings[0]
+  heard_out_ms = if race.houses > 5 { answer.ends_ms } else { answer.lands_ms }
+  expect heard_out_ms <= race.left.retellings[1].starts_ms()
 
   finale = race.bank(race.winner).latest()
   expect race.bank(race.winner.other()).retellings.any(rival => {
@@ -41,18 +43,18 @@ test "the banks begin by taking turns, and end by singing at once" (rumor: Rumor
 }
 
 test "the spec's sentence becomes two operas" (seed: u32) {
-  race = race_of(:hat, seed)
+  race = race_of(hat, seed)
   expect race.houses >= 8
   expect race.left.latest().telling.flourishes != race.right.latest().telling.flourishes
   expect race.bank(each(Side.all)).latest().telling.record(each(Exaggeration.all)) > 0
 }
 
 test "either bank can win" {
-  left_wins = List.filled_by(100, seed => race_of(:hat, seed).winner).count(side => side is :left)
+  left_wins = List.filled_by(100, seed => race_of(hat, seed).winner).count(side => side is :left)
   expect 25 <= left_wins <= 75
 }
 
 // A fixed wait for the leader once let a twist land unheard, with this seed.
 test "a waiting leader still hears the other bank" {
-  expect_each_twist_to_outdo(race_of(:word, 157039739))
+  expect_each_twist_to_outdo(race_of("hat", 157039739))
 }

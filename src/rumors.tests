@@ -40,3 +40,15 @@ pub fn Rumor.heard(self) -> Text {
   heard = once.repeat(@times).trim_end()
   if heard.ends_with(".") or heard.ends_with("?") { copy heard } else { "{heard}." }
 }
+
+// Tries the drawn rumor, three ordinary ones, and the densest and slowest that can be raced.
+pub fn each_rumor(drawn: Rumor) -> Text {
+  each(
+    drawn.typed(),
+    "hat",
+    "the baker bought a new hat",
+    "did you hear that the gondolier's mother was seen in the market today?",
+    "a ".repeat(100),
+    "no! ".repeat(100),
+  )
+}

@@ -27,7 +27,7 @@ const closing_ms = 1800
 const syllables_per_piece = 40
 
 pub fn length_ms(story: Story) -> Int {
-  story.baker_ms() + story.sentence.sum(syllable => delivery.plain_ms(syllable)) + closing_ms
+  story.baker_ms() + delivery.plain_length_ms(story.sentence) + closing_ms
 }
 
 // Returns them in the order that they start.

@@ -1,4 +1,4 @@
-import ./rumors { Rumor }
+import ./rumors { Rumor, each_rumor }
 import ./stories
 import ./syllables { Vowel }
 
@@ -61,8 +61,11 @@ test "the baker says every syllable of a long story, without a gap" {
   expect pieces[pieces.size - 1].ends_ms() < length_ms(story)
 }
 
-test "each neighbor sings their own retelling, on time and from their own bank" (seed: u32) {
-  story = story_of("the baker bought a new hat", seed)
+test "each neighbor sings their own retelling, on time and from their own bank" (
+  rumor: Rumor,
+  seed: u32,
+) {
+  story = story_of(each_rumor(rumor), seed)
   all = cues(story)
   for turn in story.turns() {
     expect all.any(cue => {
@@ -74,8 +77,11 @@ test "each neighbor sings their own retelling, on time and from their own bank" 
   }
 }
 
-test "each neighbor gasps and then speaks, and a bank has one voice at a time" (seed: u32) {
-  story = story_of("the baker bought a new hat", seed)
+test "each neighbor gasps and then speaks, and a bank has one voice at a time" (
+  rumor: Rumor,
+  seed: u32,
+) {
+  story = story_of(each_rumor(rumor), seed)
   side = each(Side.all)
   voices = cues(story).filter(cue => cue.source is :voice(..) and cue.place.side == side)
   expect every at in 1..voices.size { voices[at - 1].ends_ms() <= voices[at].at_ms }
@@ -86,8 +92,8 @@ test "each neighbor gasps and then speaks, and a bank has one voice at a time" (
   }
 }
 
-test "only the bank that finishes first cackles, and within the minute" (seed: u32) {
-  story = story_of(each("hat", "the baker bought a new hat"), seed)
+test "only the bank that finishes first cackles, and within the minute" (rumor: Rumor, seed: u32) {
+  story = story_of(each_rumor(rumor), seed)
   side = each(Side.all)
   ours = story.race.bank(side).retellings
   theirs = story.race.bank(side.other()).retellings

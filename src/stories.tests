@@ -1,14 +1,17 @@
-fn hat_story(seed: Int) -> Story {
-  plan("the baker bought a new hat", seed) else panic("no story")
+import ./rumors { Rumor, each_rumor }
+
+fn story_of(rumor: Rumor, seed: Int) -> Story {
+  plan(each_rumor(rumor), seed) else panic("no story")
 }
 
-test "no throat is heard twice" (seed: u32) {
-  throats = hat_story(seed).turns().map(turn => turn.neighbor.throat) + [cast.passerby, cast.baker]
+test "no throat is heard twice" (rumor: Rumor, seed: u32) {
+  throats =
+    story_of(rumor, seed).turns().map(turn => turn.neighbor.throat) + [cast.passerby, cast.baker]
   expect Set.of(throats.map(throat => (throat.timbre, throat.register))).size == throats.size
 }
 
-test "voices that overlap differ in bank, register and timbre" (seed: u32) {
-  turns = hat_story(seed).turns()
+test "voices that overlap differ in bank, register and timbre" (rumor: Rumor, seed: u32) {
+  turns = story_of(rumor, seed).turns()
   for at, earlier in turns {
     for later in turns[at + 1..] {
       if later.retelling.opens_ms >= earlier.retelling.ends_ms { continue }
@@ -19,12 +22,16 @@ test "voices that overlap differ in bank, register and timbre" (seed: u32) {
   }
 }
 
-test "a bank keeps to one register" (seed: u32) {
-  turns = hat_story(seed).turns()
+test "a bank keeps to one register" (rumor: Rumor, seed: u32) {
+  turns = story_of(rumor, seed).turns()
   expect Set.of(turns.map(turn => (turn.side, turn.neighbor.throat.register))).size == 2
 }
 
 test "any text with a word in it makes a story" (rumor: Text, seed: Int) {
   story = plan("{rumor} hat", seed) else panic("no story")
   expect story.race.houses >= 5
+}
+
+test "even the longest phrase passes five houses" (rumor: Rumor, seed: Int) {
+  expect story_of(rumor, seed).race.houses >= 5
 }

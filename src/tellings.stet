@@ -29,6 +29,7 @@ pub fn Flourish.total(self) -> Int { @higher + @longer + @trill }
 
 pub fn truth(syllables: Size) -> Telling {
   claim result.flourishes.size == syllables
+  claim total_levels(result) == 0
   claim every flourish in result.flourishes {
     flourish == Flourish { higher: 0, longer: 0, trill: 0 }
   }
@@ -38,11 +39,31 @@ pub fn truth(syllables: Size) -> Telling {
 
 // The furthest that any syllable goes in this way.
 pub fn Telling.record(self, way: Exaggeration) -> Level {
+  claim never panics
   claim every flourish in @flourishes { flourish.level(way) <= result }
+  claim result == 0 or any flourish in @flourishes { flourish.level(way) == result }
 
   var record: Level = 0
   for flourish in @flourishes { record = max(record, flourish.level(way)) }
   record
+}
+
+pub spec fn total_levels(telling: Telling) -> Int {
+  telling.flourishes.sum(flourish => flourish.total())
+}
+
+// How many levels two tellings have used up between them, out of `max_retellings`.
+pub spec fn levels_used(one: Telling, other: Telling) -> Int {
+  max(one.record(:higher), other.record(:higher))
+    + max(one.record(:longer), other.record(:longer))
+    + max(one.record(:trill), other.record(:trill))
+}
+
+// No record of the earlier telling is above the later one's.
+pub spec fn goes_no_further(earlier: Telling, later: Telling) -> Bool {
+  earlier.record(:higher) <= later.record(:higher)
+    and earlier.record(:longer) <= later.record(:longer)
+    and earlier.record(:trill) <= later.record(:trill)
 }
 
 // One of a flourish's three levels has gone up, and the other two are as they were.
@@ -78,8 +99,20 @@ pub spec fn outdoes(rival: Telling, telling: Telling) -> Bool {
 
 // `previous` came from next door, and `rival` from across the water.
 pub fn retell(phrase: [Syllable], previous: Telling, rival: Telling, edit rng: Rng) -> Telling {
+  proved require 0 < phrase.size == previous.flourishes.size
+  proved require levels_used(previous, rival) < max_retellings
+  claim never panics
   claim grows_from(previous, result)
   claim outdoes(rival, result)
+  claim total_levels(result) <= total_levels(previous) + top_level
+  claim result.twist is some(twist) and every way: Exaggeration {
+    result.record(way)
+      == if way == twist.way {
+        max(previous.record(way), rival.record(way)) + 1
+      } else {
+        previous.record(way)
+      }
+  }
 
   way = choose_way(previous, rival, edit rng)
   at = juiciest(phrase, previous, way, edit rng)
@@ -99,6 +132,10 @@ pub const max_retellings = Exaggeration.all.size * top_level
 
 // A gossip likes to beat the rival at their own game, and not to repeat next door's trick.
 fn choose_way(previous: Telling, rival: Telling, edit rng: Rng) -> Exaggeration {
+  proved require levels_used(previous, rival) < max_retellings
+  claim never panics
+  claim max(previous.record(result), rival.record(result)) < top_level
+
   var temptations = List<(Exaggeration, Int)>()
   for way in Exaggeration.all {
     record = max(previous.record(way), rival.record(way))
@@ -116,6 +153,10 @@ fn choose_way(previous: Telling, rival: Telling, edit rng: Rng) -> Exaggeration 
 // Stressed, open syllables are the juiciest. A held note asks to be lifted, but one that has been
 // milked already goes stale, which spreads the flourishes out into a tune.
 fn juiciest(phrase: [Syllable], previous: Telling, way: Exaggeration, edit rng: Rng) -> Size {
+  proved require 0 < phrase.size == previous.flourishes.size
+  claim never panics
+  claim result < phrase.size
+
   var juices = List<Int>()
   for at, syllable in phrase {
     flourish = previous.flourishes[at]
