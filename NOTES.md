@@ -6,7 +6,7 @@
 
 ## What must always hold
 1. Each retelling is the one before it on its bank with exactly one new exaggeration, big enough to hear. The rest of the tune and the rhythm stay.
-2. Each new exaggeration beats, in its own kind, whatever last came across the water.
+2. Each new exaggeration beats, in its own kind, whatever last came across the water. That's counted in levels, and each bank counts pitch from its own register, an octave from the other's. So a low voice's 294 Hz can beat a high voice's 466 Hz.
 3. I can tell the voices apart: one bank in each ear, one speaker at a time on a bank, and no throat used twice.
 4. The race is over within a minute, and the cackle goes to the bank that reached the bridge first.
 5. The baker has the last word, alone and small, and says just what I typed, with nothing exaggerated.

@@ -4,7 +4,8 @@ import random { Rng }
 import ./delivery
 import ./syllables { Syllable }
 import ./tellings {
-  Telling, goes_no_further, grows_from, levels_used, max_retellings, top_level, total_levels,
+  Telling, goes_no_further, grows_from, levels_used, max_retellings, outdoes, top_level,
+  total_levels,
 }
 
 pub type Side = left | right
@@ -19,7 +20,8 @@ pub const lead_in_ms = 520
 // How much of the exaggerated syllable has to be sung before the other bank gets the point.
 const recognition_ms = 130
 
-// A neighbor takes less than this to get to the shutter.
+// A neighbor takes less than this to get to the shutter. If it were more than `recognition_ms`, a
+// twist could land unheard.
 const dawdle_ms = 120
 
 // The longest that a phrase can take to say plainly. `gist` cuts a sentence down to fit.
@@ -47,15 +49,15 @@ pub fn Retelling.starts_ms(self) -> Int { @opens_ms + lead_in_ms }
 pub type Bank { pub readonly source: Retelling, pub readonly retellings: List<Retelling> = [] }
   claim if @retellings.size > 0 { follows(@source, @retellings[0]) }
   claim every at in 1..@retellings.size { follows(@retellings[at - 1], @retellings[at]) }
-  // No exaggeration is ever taken back.
-  claim goes_no_further(@source.telling, last_of(@source, @retellings).telling)
-  claim every retelling in @retellings {
-    goes_no_further(retelling.telling, last_of(@source, @retellings).telling)
-  }
+  claim every retelling in @retellings { retelling.lands_ms <= retelling.ends_ms }
 
-spec fn last_of(source: Retelling, retellings: [Retelling]) -> Retelling {
-  retellings.last() else source
-}
+  // No exaggeration is ever taken back.
+  claim every retelling in @retellings { goes_no_further(@source.telling, retelling.telling) }
+  claim every later in 0..@retellings.size {
+    every earlier in 0..later {
+      goes_no_further(@retellings[earlier].telling, @retellings[later].telling)
+    }
+  }
 
 // A neighbor hears next door out, and adds one exaggeration.
 spec fn follows(before: Retelling, after: Retelling) -> Bool {
@@ -70,6 +72,12 @@ pub fn Bank.latest(self) -> read Retelling {
 
 // The newest version whose exaggeration has crossed the water by this time.
 pub fn Bank.heard_by(self, ms: Int) -> read Telling {
+  claim never panics
+  claim goes_no_further(result, @latest().telling)
+  claim every retelling in @retellings {
+    if retelling.lands_ms <= ms { goes_no_further(retelling.telling, result) }
+  }
+
   if @retellings.last_where(retelling => retelling.lands_ms <= ms) is some(heard) {
     return heard.telling
   }
@@ -86,18 +94,40 @@ pub spec fn is_telling(bank: Bank, phrase: [Syllable]) -> Bool {
     and 0 <= latest.lands_ms <= latest.ends_ms
 }
 
+// Each twist outdoes every version whose own twist had crossed the water by the time that it began.
+pub spec fn outdoes_all_heard(bank: Bank, across: Bank) -> Bool {
+  every retelling in bank.retellings {
+    every rival in across.retellings {
+      if rival.lands_ms <= retelling.opens_ms + lead_in_ms {
+        outdoes(rival.telling, retelling.telling)
+      }
+    }
+  }
+}
+
+// No house has waited so long that a twist which is yet to be planned could land before it speaks.
+pub spec fn keeps_pace(bank: Bank, across: Bank) -> Bool {
+  every retelling in bank.retellings {
+    retelling.opens_ms < across.latest().ends_ms + recognition_ms
+  }
+}
+
 // Opens the next house's shutter, no sooner than `earliest_ms`.
 pub fn Bank.pass_on(edit self, phrase: [Syllable], across: Bank, earliest_ms: Int, edit rng: Rng) {
   proved require is_raceable(phrase) and is_telling(self, phrase)
   proved require levels_used(@latest().telling, across.latest().telling) < max_retellings
   proved require @retellings.size < max_retellings
-  proved require max(@latest().ends_ms, earliest_ms) <= 1_000_000  // So that no sum overflows.
+  proved require max(@latest().ends_ms, earliest_ms) <= across.latest().ends_ms
+  proved require across.latest().ends_ms <= 1_000_000  // So that no sum overflows.
+  proved require outdoes_all_heard(self, across) and outdoes_all_heard(across, self)
+  proved require keeps_pace(self, across) and keeps_pace(across, self)
   claim never panics
   claim @retellings.size == old @retellings.size + 1 and is_telling(self, phrase)
   claim levels_used(@latest().telling, across.latest().telling)
     <= levels_used((old self).latest().telling, across.latest().telling) + 1
-  claim @latest().ends_ms
-    <= max((old self).latest().ends_ms, earliest_ms) + longest_turn_ms(@retellings.size)
+  claim @latest().ends_ms <= across.latest().ends_ms + longest_turn_ms(@retellings.size)
+  claim outdoes_all_heard(self, across) and outdoes_all_heard(across, self)
+  claim keeps_pace(self, across) and keeps_pace(across, self)
 
   opens_ms = max(@latest().ends_ms, earliest_ms) + rng.below(dawdle_ms)
   starts_ms = opens_ms + lead_in_ms

@@ -1,6 +1,8 @@
 // The timetable of the race from the first mutter to the cackle.
 import random { Rng }
-import ./banks { Bank, Retelling, Side, is_raceable, is_telling, longest_turn_ms }
+import ./banks {
+  Bank, Retelling, Side, is_raceable, is_telling, keeps_pace, longest_turn_ms, outdoes_all_heard,
+}
 import ./delivery
 import ./syllables { Syllable }
 import ./tellings { levels_used }
@@ -45,6 +47,8 @@ pub fn run(phrase: [Syllable], edit rng: Rng) -> Race {
   claim never panics
   claim terminates
   claim is_fairly_won(result)
+  claim outdoes_all_heard(result.left, result.right)
+    and outdoes_all_heard(result.right, result.left)
   claim result.over_ms() <= 60_000
   claim 2 <= result.houses <= max_houses
 
@@ -63,6 +67,8 @@ fn run_past(houses: Size, phrase: [Syllable], edit rng: Rng) -> Race {
   claim never panics
   claim terminates
   claim is_fairly_won(result) and result.houses == houses
+  claim outdoes_all_heard(result.left, result.right)
+    and outdoes_all_heard(result.right, result.left)
   claim 0 <= result.won_ms()
   claim max(result.left.latest().ends_ms, result.right.latest().ends_ms)
     <= latest_start_ms + 2 * houses * longest_turn_ms(houses)
@@ -73,6 +79,8 @@ fn run_past(houses: Size, phrase: [Syllable], edit rng: Rng) -> Race {
     decreases 2 * houses - left.retellings.size - right.retellings.size
     invariant is_telling(left, phrase) and left.retellings.size <= houses
     invariant is_telling(right, phrase) and right.retellings.size <= houses
+    invariant outdoes_all_heard(left, right) and outdoes_all_heard(right, left)
+    invariant keeps_pace(left, right) and keeps_pace(right, left)
     invariant levels_used(left.latest().telling, right.latest().telling)
       <= left.retellings.size + right.retellings.size
     invariant max(left.latest().ends_ms, right.latest().ends_ms)
