@@ -28,7 +28,8 @@ pub fn Race.over_ms(self) -> Int {
   max(@won_ms() + cackle_ms, @bank(@winner.other()).latest().ends_ms)
 }
 
-// The winner has sung at every house, and the other bank was still singing when it finished.
+// The winner has sung at every house, and the other bank was still singing when it finished. A
+// dead heat goes to the left.
 spec fn is_fairly_won(race: Race) -> Bool {
   (winner, loser) = if race.winner is :left {
     (race.left, race.right)
@@ -39,6 +40,7 @@ spec fn is_fairly_won(race: Race) -> Bool {
   winner.retellings.size == race.houses
     and loser.retellings.size <= race.houses
     and winner.latest().ends_ms <= loser.latest().ends_ms
+    and (race.winner is :left or winner.latest().ends_ms < loser.latest().ends_ms)
 }
 
 // A wordier rumor gets a shorter canal, so that it still reaches the bridge within the minute.
@@ -50,6 +52,8 @@ pub fn run(phrase: [Syllable], edit rng: Rng) -> Race {
   claim outdoes_all_heard(result.left, result.right)
     and outdoes_all_heard(result.right, result.left)
   claim result.over_ms() <= 60_000
+  claim result.left.latest().ends_ms <= 60_000 and result.right.latest().ends_ms <= 60_000
+  claim min(result.left.latest().ends_ms, result.right.latest().ends_ms) + cackle_ms <= 60_000
   claim 2 <= result.houses <= max_houses
 
   for houses in reverse 1..=max_houses {

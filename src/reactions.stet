@@ -1,5 +1,6 @@
 // The sounds that a neighbor makes besides the rumor.
 import random { Rng }
+import ./races
 import ./sound { blend }
 import ./syllables { Vowel }
 import ./throats { Throat }
@@ -35,6 +36,9 @@ pub fn gasp(throat: Throat, shock: F64, loudness: F64, edit rng: Rng) -> List<Ge
 // A shriek that tumbles down in barks, a whoop for air, and a second tumble that runs out of
 // breath.
 pub fn cackle(throat: Throat, loudness: F64, edit rng: Rng) -> List<Gesture> {
+  // It has died away in the time that the race sets aside for it.
+  claim result.sum(gesture => gesture.ms) + voice.release_ms <= races.cackle_ms
+
   top = F64(throat.register.tonic + 19)
   shriek = Gesture { ms: 260, mouth: Vowel.a.mouth, pitch: top - 7.0, slide: 8.0, loudness }
   whoop = Gesture { ..shriek, mouth: Vowel.ih.mouth, loudness: 0.4 * loudness, voicing: 0.25 }
@@ -47,8 +51,12 @@ pub fn cackle(throat: Throat, loudness: F64, edit rng: Rng) -> List<Gesture> {
 
 // Each "ha" is a little lower, slower and weaker than the last.
 fn barks(count: Size, vowel: Vowel, pitch: F64, loudness: F64, edit rng: Rng) -> List<Gesture> {
+  claim 2 * result.sum(gesture => gesture.ms) <= count * (283 + 5 * count)
+
   var gestures = List<Gesture>()
   for at in 0..count {
+    invariant 2 * gestures.sum(gesture => gesture.ms) <= at * (283 + 5 * at)
+
     bark = Gesture {
       ms: 75,
       mouth: vowel.mouth,
