@@ -11,18 +11,34 @@ pub fn peak(clip: [F64]) -> F64 { clip.map(x => x.abs()).max_by(x => x) else 0.0
 
 // Returns a MIDI pitch, from the shortest lag at which the clip nearly repeats.
 pub fn pitch(clip: [F64]) -> F64 {
+  // The treble rings at its own rate, and doesn't repeat at a whole number of samples.
+  var smooth = copy clip
+  smooth[0] = 0.0
+  for at in 1..smooth.size { smooth[at] = 0.05 * smooth[at] + 0.95 * smooth[at - 1] }
+
+  // Each misfit is a share of the mean so far, since any sound fits itself at a short enough lag.
   longest_lag = 400
-  misfits = List.filled_by(longest_lag, lag => {
+  var misfits: List<F64> = [1.0], total = 0.0
+  for lag in 1..longest_lag {
     var misfit = 0.0
-    for at in 0..clip.size - longest_lag { misfit += (clip[at] - clip[at + lag]).powi(2) }
-    misfit / (2.0 * F64(clip.size - longest_lag) * level(clip).powi(2))
-  })
+    for at in 0..smooth.size - longest_lag {
+      gap = smooth[at] - smooth[at + lag]
+      misfit += gap * gap
+    }
+
+    total += misfit
+    misfits.push(misfit * F64(lag) / total)
+  }
 
   best = misfits[16..].min_by(x => x) else panic("there are lags")
   var lag = 16
-  while misfits[lag] > best + 0.2 { lag += 1 }
-  while lag + 1 < longest_lag and misfits[lag + 1] < misfits[lag] { lag += 1 }
-  69.0 + 12.0 * (rate / F64(lag) / 440.0).log2()
+  while misfits[lag] > best + 0.15 { lag += 1 }
+  while lag + 2 < longest_lag and misfits[lag + 1] < misfits[lag] { lag += 1 }
+
+  // At high C, one sample is most of a semitone, so find the bottom of the dip between them.
+  (before, here, after) = (misfits[lag - 1], misfits[lag], misfits[lag + 1])
+  period = F64(lag) + (0.5 * (before - after) / (before - 2.0 * here + after)).clamp(-0.5, 0.5)
+  69.0 + 12.0 * (rate / period / 440.0).log2()
 }
 
 // Returns the energy between two frequencies, in dB on an arbitrary scale.

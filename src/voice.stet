@@ -88,7 +88,6 @@ type Folds {
   drift: F64 = 0.0,     // A slow random wander of the pitch, in semitones.
   jitter: F64 = 1.0,    // This pulse's error in rate.
   strength: F64 = 1.0,  // This pulse's height.
-  is_odd_pulse: Bool = false,
   hiss: Lowpass = Lowpass(2500.0),
 }
 
@@ -105,9 +104,10 @@ fn Folds.next(edit self, pose: Pose, edit rng: Rng) -> F64 {
   @phase += @step * @jitter
   if @phase >= 1.0 {
     @phase -= 1.0
-    @is_odd_pulse = not @is_odd_pulse
     @jitter = 1.0 + (0.004 + 0.04 * @timbre.rasp) * noise(edit rng)
-    @strength = 1.0 + 0.05 * noise(edit rng) - if @is_odd_pulse { @timbre.rasp } else { 0.0 }
+
+    // Rasp has to be random. If every other pulse were weak, the note would drop an octave.
+    @strength = 1.0 + (0.05 + @timbre.rasp) * noise(edit rng)
   }
 
   opened = max(0.0, 1.0 - (1.0 - @phase) / @timbre.openness)

@@ -14,6 +14,18 @@ test "a voice sings the pitch that it's given" {
   expect ears.pitch(ears.between(clip, 200, 260)).is_near(F64(pitch), 0.6)
 }
 
+// A throat that quavers may be that much further off.
+test "every throat sings every note of its range, and not an octave away" {
+  timbre = each(Timbre.all)
+  register = each(Register.all)
+  vowel = each(Vowel.ah, :ee, :oo)
+  for step in [-9, -5, -1, 3, 7, 10, 14, 17, 21, 24] {
+    pitch = register.tonic + step
+    heard = ears.pitch(ears.between(held(timbre, register, vowel, pitch), 200, 300))
+    expect heard.is_near(F64(pitch), 0.6 + timbre.quaver)
+  }
+}
+
 test "every throat is as loud as it's asked to be, whatever the note" {
   clip = held(each(Timbre.all), each(Register.all), each(Vowel.ah, :ee, :oo), each(43, 62, 84))
   expect ears.level(ears.between(clip, 100, 400)).is_near(0.1, 0.005)
