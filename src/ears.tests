@@ -9,20 +9,16 @@ pub fn level(clip: [F64]) -> F64 { (clip.sum(x => x * x) / F64(clip.size)).sqrt(
 
 pub fn peak(clip: [F64]) -> F64 { clip.map(x => x.abs()).max_by(x => x) else 0.0 }
 
-// Returns a MIDI pitch, from the shortest lag at which the clip nearly repeats.
-pub fn pitch(clip: [F64]) -> F64 {
-  // The treble rings at its own rate, and doesn't repeat at a whole number of samples.
-  var smooth = copy clip
-  smooth[0] = 0.0
-  for at in 1..smooth.size { smooth[at] = 0.05 * smooth[at] + 0.95 * smooth[at - 1] }
+const longest_lag = 400
 
-  // Each misfit is a share of the mean so far, since any sound fits itself at a short enough lag.
-  longest_lag = 400
+// How badly the clip fits a delayed copy of itself. Each misfit is a share of the mean so far,
+// since any sound fits itself at a short enough lag.
+fn misfit_by_lag(clip: [F64]) -> List<F64> {
   var misfits: List<F64> = [1.0], total = 0.0
   for lag in 1..longest_lag {
     var misfit = 0.0
-    for at in 0..smooth.size - longest_lag {
-      gap = smooth[at] - smooth[at + lag]
+    for at in 0..clip.size - longest_lag {
+      gap = clip[at] - clip[at + lag]
       misfit += gap * gap
     }
 
@@ -30,6 +26,22 @@ pub fn pitch(clip: [F64]) -> F64 {
     misfits.push(misfit * F64(lag) / total)
   }
 
+  misfits
+}
+
+// How much of the clip is breath or rasp that doesn't repeat, in dB.
+pub fn roughness(clip: [F64]) -> F64 {
+  10.0 * (misfit_by_lag(clip)[16..].min_by(x => x) else panic("there are lags")).log10()
+}
+
+// Returns a MIDI pitch, from the shortest lag at which the clip nearly repeats.
+pub fn pitch(clip: [F64]) -> F64 {
+  // The treble rings at its own rate, and doesn't repeat at a whole number of samples.
+  var smooth = copy clip
+  smooth[0] = 0.0
+  for at in 1..smooth.size { smooth[at] = 0.05 * smooth[at] + 0.95 * smooth[at - 1] }
+
+  misfits = misfit_by_lag(smooth)
   best = misfits[16..].min_by(x => x) else panic("there are lags")
   var lag = 16
   while misfits[lag] > best + 0.15 { lag += 1 }
