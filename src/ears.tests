@@ -3,6 +3,9 @@ import math { tau }
 
 const rate = 24_000.0
 
+// How many semitones above its register's tonic each level of `higher` is, written out by hand.
+pub const heights = [0, 7, 10, 14, 17, 21, 24]
+
 pub fn between(clip: [F64], from_ms: Int, to_ms: Int) -> [F64] { clip[from_ms * 24..to_ms * 24] }
 
 pub fn level(clip: [F64]) -> F64 { (clip.sum(x => x * x) / F64(clip.size)).sqrt() }

@@ -1,5 +1,8 @@
 // These tests run the real main on a simulated machine.
 import server/scenarios { CommandResult, read_file_bytes, run_command }
+import ./banks { Side }
+import ./delivery
+import ./ears
 
 fn with_tool(scene: fn()) { scenarios.run(main, autostart: false, scene) }
 
@@ -25,5 +28,38 @@ test "a rumor with no words is refused" with scenarios {
     result = run_command(each("", "?!"))
     expect result.exit_code == 2
     expect result.stderr.contains("at least one word")
+  })
+}
+
+// Runs the tool, and returns its plan and what each ear hears of the file that it saved.
+fn listen(rumor: Str, seed: Int) -> (Story, List<List<F64>>) {
+  expect run_command("{rumor} --seed {seed}").exit_code == 0
+  saved = read_file_bytes("gossip.wav") else panic("nothing was saved")
+  heard = Side.all.map(side => List.filled_by((saved.size - 44) / 4, frame => {
+    F64(i16.wrap(saved.le16(44 + 4 * frame + 2 * Int(side)) else panic("half a frame"))) / 32_768.0
+  }))
+
+  (stories.plan(rumor, seed) else panic("no story"), heard)
+}
+
+test "every high note of the plan is heard in the file, in its bank's ear" with scenarios {
+  set_time_limit(120s)
+  with_tool(() => {
+    (rumor, seed) = each(("the baker bought a new hat", 0), ("who is feeding the cat?", 2))
+    (story, heard) = listen(rumor, seed)
+    var misses = List<(Int, F64, F64)>(), high_notes = 0
+    for turn in story.turns() {
+      telling = turn.retelling.telling
+      for at, flourish in telling.flourishes {
+        if flourish.higher == 0 { continue }
+        high_notes += 1
+        ms = turn.retelling.starts_ms() + delivery.length_ms(story.phrase, telling, at)
+        note = F64(turn.neighbor.throat.register.tonic + ears.heights[flourish.higher])
+        pitch = ears.pitch(ears.between(heard[Int(turn.side)], ms + 100, ms + 200))
+        if not pitch.is_near(note, 1.0) { misses.push((ms, note, pitch)) }
+      }
+    }
+
+    expect high_notes >= 10 and misses == []
   })
 }

@@ -1,3 +1,4 @@
+import ./ears
 import ./rumors { Rumor, each_rumor }
 import ./stories
 import ./syllables { Vowel }
@@ -74,6 +75,103 @@ test "each neighbor sings their own retelling, on time and from their own bank" 
         and cue.at_ms == turn.retelling.starts_ms()
         and cue.ends_ms() == turn.retelling.ends_ms
     })
+  }
+}
+
+// What's sung on one syllable. `ms` is how long its vowel is held before any trill.
+data Note { pitch: F64, ms: Int, turns: Int }
+
+// Each syllable is a consonant, a vowel, any trill, a tail and a silence.
+fn notes(speech: [Gesture]) -> List<Note> {
+  var sung = List<Note>(), from = 0
+  for at, gesture in speech {
+    if gesture.loudness > 0.0 { continue }
+    vowel = speech[from + 1]
+    turns = speech[from + 2..at - 1].count(turn => turn.pitch >= vowel.pitch + 2.0)
+    sung.push(Note { pitch: vowel.pitch, ms: vowel.ms, turns })
+    from = at + 1
+  }
+
+  sung
+}
+
+fn speech_of(all: [Cue], turn: Turn) -> List<Gesture> {
+  cue = all.first_where(cue => {
+    cue.is_by(turn.neighbor.throat) and cue.at_ms == turn.retelling.starts_ms()
+  }) else panic("the neighbor doesn't speak")
+
+  gestures(cue)
+}
+
+test "each neighbor sings the high notes, holds and trills of the plan" (rumor: Rumor, seed: u32) {
+  story = story_of(each_rumor(rumor), seed)
+  all = cues(story)
+  muttered = notes(all.filter(cue => cue.is_by(cast.passerby)).flat_map(cue => gestures(cue)))
+  for turn in story.turns() {
+    throat = turn.neighbor.throat
+    sung = notes(speech_of(all, turn))
+    expect sung.size == story.phrase.size
+    for at, flourish in turn.retelling.telling.flourishes {
+      expect sung[at].ms == muttered[at].ms + [0, 300, 600, 900, 1200, 1600, 2100][flourish.longer]
+      expect sung[at].turns == [0, 3, 5, 7, 9, 11, 13][flourish.trill]
+
+      // The mutter's tune is moved to this throat, and a sung note goes up to be in key.
+      spoken = muttered[at].pitch + F64(throat.pitch - cast.passerby.pitch)
+      if flourish.higher > 0 {
+        expect sung[at].pitch == F64(throat.register.tonic + ears.heights[flourish.higher])
+      } else {
+        expect sung[at].pitch == spoken or (flourish.total() > 0 and sung[at].pitch == spoken + 1.0)
+      }
+    }
+  }
+}
+
+// This doesn't look at the plan's flourishes, only at what one house sings after another.
+test "a listener hears just one thing grow from house to house" (rumor: Rumor, seed: u32) {
+  story = story_of(each_rumor(rumor), seed)
+  all = cues(story)
+  for side in Side.all {
+    turns = story.turns().filter(turn => turn.side == side)
+    for house in 1..turns.size {
+      before = notes(speech_of(all, turns[house - 1]))
+      after = notes(speech_of(all, turns[house]))
+
+      // Speech follows the throat's own pitch, and a high note doesn't.
+      shift = F64(turns[house].neighbor.throat.pitch - turns[house - 1].neighbor.throat.pitch)
+      lowest_high_note = F64(turns[house].neighbor.throat.register.tonic + 7)
+      var growths = 0
+      for at, now in after {
+        was = before[at]
+        if now.ms >= was.ms + 300 { growths += 1 } else { expect now.ms == was.ms }
+        if now.turns >= was.turns + 2 { growths += 1 } else { expect now.turns == was.turns }
+        if now.pitch < lowest_high_note {
+          expect (now.pitch - was.pitch - shift).abs() <= 1.0
+        } else if now.pitch >= was.pitch + 3.0 {
+          growths += 1
+        } else {
+          expect now.pitch == was.pitch
+        }
+      }
+
+      expect growths == 1
+    }
+  }
+}
+
+test "a twist lands 130 ms into its own syllable" (rumor: Rumor, seed: u32) {
+  story = story_of(each_rumor(rumor), seed)
+  all = cues(story)
+  for turn in story.turns() {
+    retelling = turn.retelling
+    twist = retelling.telling.twist else panic("no twist")
+    var ms = retelling.starts_ms(), syllables = 0
+    for gesture in speech_of(all, turn) {
+      if syllables == twist.at { break }
+      ms += gesture.ms
+      if gesture.loudness == 0.0 { syllables += 1 }
+    }
+
+    expect retelling.lands_ms == ms + 130
   }
 }
 
