@@ -1,5 +1,7 @@
 import ./cast
 import ./ears
+import ./score
+import ./stories { Story }
 import ./syllables { Vowel }
 import ./voice { Gesture }
 
@@ -30,4 +32,71 @@ test "a cue sounds from its time to its end, and its echo dies away" {
   expect every ms in 9..24 { level(left, ms * 50, ms * 50 + 50) > 0.05 }
   expect 0.01 < level(left, 1280, 1380) < 0.05
   expect level(left, 2700, 3200) < 0.01
+}
+
+// Some of a story's cues played by themselves, and all the others, which might drown them.
+data Split { chosen: List<Stereo>, rest: List<Stereo> }
+
+fn split(story: Story, is_chosen: fn(Cue) -> Bool) -> Split {
+  cues = score.cues(story)
+  Split {
+    chosen: perform(story, cues.filter(cue => is_chosen(cue))),
+    rest: perform(story, cues.filter(cue => not is_chosen(cue))),
+  }
+}
+
+fn perform(story: Story, cues: [Cue]) -> List<Stereo> {
+  var frames = List<Stereo>()
+  play(cues, score.length_ms(story), story.seed, block => frames.extend(block))
+  frames
+}
+
+fn level_in(frames: [Stereo], ear: Side, from_ms: Int, to_ms: Int) -> F64 {
+  heard = frames[from_ms * 24..to_ms * 24]
+  ears.level(heard.map(frame => if ear is :left { frame.left } else { frame.right }))
+}
+
+// The chosen sound is no fainter than the baker, and stands above everything else in that ear.
+fn Split.expect_heard(self, ear: Side, from_ms: Int, to_ms: Int) {
+  expect level_in(@chosen, ear, from_ms, to_ms) > 0.03
+  expect level_in(@chosen, ear, from_ms, to_ms) > 1.5 * level_in(@rest, ear, from_ms, to_ms)
+}
+
+fn each_story() -> Story {
+  (rumor, seed) = each(("the baker bought a new hat", 0), ("hat", 1))
+  stories.plan(rumor, seed) else panic("no story")
+}
+
+test "each shutter is heard over the race" {
+  story = each_story()
+  bangs = split(story, cue => cue.source is :shutter(_))
+  for turn in story.turns() {
+    bangs.expect_heard(turn.side, turn.retelling.opens_ms, turn.retelling.opens_ms + 50)
+  }
+}
+
+test "each gasp is heard over the race" {
+  story = each_story()
+  turns = story.turns()
+  gasps = split(
+    story,
+    cue => cue.source is :voice(..) and turns.any(turn => {
+      cue.place.side == turn.side
+        and turn.retelling.opens_ms < cue.at_ms < turn.retelling.starts_ms()
+    }),
+  )
+
+  for turn in turns {
+    gasps.expect_heard(turn.side, turn.retelling.starts_ms() - 220, turn.retelling.starts_ms() - 80)
+  }
+}
+
+test "the cackle is heard over the loser, from start to finish" {
+  story = each_story()
+  (side, won_ms) = (story.race.winner, story.race.won_ms())
+  cackle = split(story, cue => {
+    cue.source is :voice(..) and cue.place.side == side and cue.at_ms >= won_ms
+  })
+
+  for ms in won_ms..won_ms + 2500 by 500 { cackle.expect_heard(side, ms, ms + 500) }
 }

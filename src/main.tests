@@ -42,6 +42,8 @@ fn listen(rumor: Str, seed: Int) -> (Story, List<List<F64>>) {
   (stories.plan(rumor, seed) else panic("no story"), heard)
 }
 
+// In some other races `ears.pitch` is fooled by an echo or the far bank singing in harmony. If a
+// change of cast causes a miss here, play that note alone before you blame the voice.
 test "every high note of the plan is heard in the file, in its bank's ear" with scenarios {
   set_time_limit(120s)
   with_tool(() => {
