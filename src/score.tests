@@ -206,6 +206,13 @@ test "only the bank that finishes first cackles, and within the minute" (rumor: 
   expect cackles.all(cue => cue.at_ms == our_ms and cue.ends_ms() <= story.race.over_ms() <= 60_000)
 }
 
+// A voice's peaks are about three times its level, and the limiter's knee is at 0.7.
+test "no voice is asked to be loud enough to lean on the limiter" (rumor: Rumor, seed: u32) {
+  for cue in cues(story_of(each_rumor(rumor), seed)) {
+    expect gestures(cue).all(gesture => gesture.loudness * max(1.0, gesture.swell) < 0.25)
+  }
+}
+
 test "a shutter bangs for each neighbor" {
   story = story_of("the baker bought a new hat", 0)
   bangs = cues(story).filter(cue => cue.source is :shutter(_) and cue.place.side is not none)

@@ -4,7 +4,7 @@
 // - openness: the share of each cycle that the vocal folds are open. Less is more of a buzz
 // - edge: the frequency above which the buzz is dulled, in Hz
 // - air: how much breath leaks through
-// - rasp: how uneven the pulses are
+// - rasp: how much weaker half of the pulses are
 // - quaver: how far the pitch shakes even in speech, in semitones
 // - wobble: the rate of that shake and of the vibrato, in Hz
 // - damping: scales how wide the resonances are

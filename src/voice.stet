@@ -106,8 +106,9 @@ fn Folds.next(edit self, pose: Pose, edit rng: Rng) -> F64 {
     @phase -= 1.0
     @jitter = 1.0 + (0.004 + 0.04 * @timbre.rasp) * noise(edit rng)
 
-    // Rasp has to be random. If every other pulse were weak, the note would drop an octave.
-    @strength = 1.0 + (0.05 + @timbre.rasp) * noise(edit rng)
+    // The weak pulses have to come at random. If they took turns, the note would drop an octave.
+    luck = noise(edit rng)
+    @strength = 1.0 + 0.05 * luck - if luck < 0.0 { @timbre.rasp } else { 0.0 }
   }
 
   opened = max(0.0, 1.0 - (1.0 - @phase) / @timbre.openness)

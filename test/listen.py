@@ -43,3 +43,20 @@ for side in ears:
     assert water > 20, "there's no water"
     assert 3 * water < baker < mutter / 2, "the baker should be small, but heard"
     assert opera > 2 * mutter, "both banks should end at the top of their voices"
+
+
+# The limiter never reaches full scale, however hard it's driven, so a mix that is too loud shows as
+# samples over its knee. A peak may put a few there. Of 200 races, the last two here had
+# the highest peak and the most such samples (2% of one second).
+knee = 0.7 * 32768
+for rumor, seed in [("the baker bought a new hat", 0), ("the baker bought a new hat", 22), ("hat", 12)]:
+    piped = subprocess.run(
+        [os.environ["PROGRAM"], rumor, "--seed", str(seed), "-o", "-"], capture_output=True, check=True)
+    race = array.array("h", piped.stdout[44:])
+    for ear in race[0::2], race[1::2]:
+        for start in range(0, len(ear), rate):
+            squashed = sum(abs(sample) > knee for sample in ear[start:start + rate])
+            assert squashed < 0.03 * rate, f"{rumor!r}, seed {seed}: too loud at {start // rate} s"
+
+        tops = [at for at, sample in enumerate(ear) if abs(sample) > 31_500]
+        assert all(later - at > 2 for at, later in zip(tops, tops[2:])), "a peak is flattened"
