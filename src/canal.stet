@@ -20,10 +20,13 @@ table pan(side: Side?) -> Stereo {
 }
 
 // Passes `length_ms` of sound to `add`, in blocks. The cues are in the order that they start.
-pub fn play<E>(cues: [Cue], length_ms: Size, seed: u64, add: fn([Stereo]) fails E) {
+pub fn play<E>(cues: [Cue], length_ms: Size, seed: u64, add: fn([Stereo]) fails E) uses nothing {
   var rng = random.new(seed), playing = List<Playing>(), next = 0
   var left_walls = Walls(1.0), right_walls = Walls(1.13)
+  spec var frames_added = 0
   for from_ms in 0..length_ms by block_ms {
+    invariant frames_added == min(from_ms, length_ms) * samples_per_ms
+
     to_ms = min(from_ms + block_ms, length_ms)
     while cues.get(next) is some(cue) and cue.at_ms < to_ms {
       clip = record(cue.source, edit rng)
@@ -41,8 +44,16 @@ pub fn play<E>(cues: [Cue], length_ms: Size, seed: u64, add: fn([Stereo]) fails 
     }
 
     add(block)
+    spec frames_added += block.size
     playing.retain(sound => sound.start + sound.clip.size > to_ms * samples_per_ms)
   }
+
+  finish(proof_only(frames_added), length_ms)
+}
+
+// The WAV's header has already promised this many frames.
+fn finish(frames_added: ProofOnly<Int>, length_ms: Size) {
+  proved require frames_added == length_ms * samples_per_ms
 }
 
 fn record(source: Source, edit rng: Rng) -> List<F64> {

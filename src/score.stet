@@ -31,7 +31,7 @@ pub fn length_ms(story: Story) -> Int {
 }
 
 // Returns them in the order that they start.
-pub fn cues(story: Story) -> List<Cue> {
+pub fn cues(story: Story) -> List<Cue> uses nothing {
   var rng = random.stream(story.seed, 1), all: List<Cue> = [mutter(story)]
   for turn in story.turns() { all.append(at_window(story, turn, edit rng)) }
   all.push(cackle(story, edit rng))

@@ -24,7 +24,7 @@ pub data Story {
 pub data Turn { side: Side, house: Size, neighbor: Neighbor, retelling: Retelling }
 
 // Returns none if the rumor has no words.
-pub fn plan(rumor: Str, seed: Int) -> Story? {
+pub fn plan(rumor: Str, seed: Int) -> Story? uses nothing {
   sentence = reading.read(rumor)
   if sentence.is_empty() { return none }
 
