@@ -64,8 +64,6 @@ pub fn draw(edit rng: Rng) -> Cast {
   rng.shuffle(edit parts)
   rng.shuffle(edit registers)
   proof permutation_distinct(parts, Part.all[..], part => part.timbre)
-  prove Part.all[..].all_distinct(part => part.timbre)
-  prove parts.all_distinct(part => part.timbre)
   half = parts.size / 2
   Cast {
     left: choir(parts, registers[0]),
