@@ -75,6 +75,14 @@ test "each shutter is heard over the race" {
   }
 }
 
+// It's about as loud as the water.
+test "the baker's shutter knocks softly" {
+  story = each_story()
+  bangs = split(story, cue => cue.source is :shutter(_))
+  opens_ms = story.baker_ms() - 600
+  expect 0.003 < level_in(bangs.chosen, each(Side.all), opens_ms, opens_ms + 50) < 0.01
+}
+
 test "each gasp is heard over the race" {
   story = each_story()
   turns = story.turns()

@@ -73,3 +73,12 @@ pub fn band(clip: [F64], from_hz: Int, to_hz: Int) -> F64 {
 
   10.0 * energy.log10()
 }
+
+// How much of the energy around a note's first three harmonics is within a semitone of them. Unlike
+// `pitch`, this isn't fooled by a quieter voice that sings in harmony.
+pub fn share_at(clip: [F64], note: Int) -> F64 {
+  hz = (440.0 * (F64(note - 69) / 12.0).exp2()).to_int() else panic("not a note")
+  energy =
+    [1, 2, 3].sum(n => 10.0.pow(band(clip, n * hz * 94 / 100, n * hz * 106 / 100 + 10) / 10.0))
+  energy / 10.0.pow(band(clip, hz * 3 / 4, hz * 7 / 2) / 10.0)
+}

@@ -42,26 +42,40 @@ fn listen(rumor: Str, seed: Int) -> (Story, List<List<F64>>) {
   (stories.plan(rumor, seed) else panic("no story"), heard)
 }
 
-// In some other races `ears.pitch` is fooled by an echo or the far bank singing in harmony. If a
-// change of cast causes a miss here, play that note alone before you blame the voice.
 test "every high note of the plan is heard in the file, in its bank's ear" with scenarios {
   set_time_limit(120s)
   with_tool(() => {
-    (rumor, seed) = each(("the baker bought a new hat", 0), ("who is feeding the cat?", 2))
+    (rumor, seed) = each(
+      ("the baker bought a new hat", 0),
+      ("who is feeding the cat?", 2),
+      ("he sees me eat cheese", 3),
+    )
     (story, heard) = listen(rumor, seed)
-    var misses = List<(Int, F64, F64)>(), high_notes = 0
+    var misses = List<(Int, Int, F64)>(), high_notes = 0
     for turn in story.turns() {
       telling = turn.retelling.telling
       for at, flourish in telling.flourishes {
         if flourish.higher == 0 { continue }
         high_notes += 1
         ms = turn.retelling.starts_ms() + delivery.length_ms(story.phrase, telling, at)
-        note = F64(turn.neighbor.throat.register.tonic + ears.heights[flourish.higher])
-        pitch = ears.pitch(ears.between(heard[Int(turn.side)], ms + 100, ms + 200))
-        if not pitch.is_near(note, 1.0) { misses.push((ms, note, pitch)) }
+        note = turn.neighbor.throat.register.tonic + ears.heights[flourish.higher]
+        clip = ears.between(heard[Int(turn.side)], ms + 100, ms + 200)
+
+        // Noise would have a share of a quarter. The level below is at least three semitones down.
+        share = ears.share_at(clip, note)
+        if share < 0.4 or share < 1.5 * ears.share_at(clip, note - 3) {
+          misses.push((ms, note, share))
+        }
       }
     }
 
     expect high_notes >= 10 and misses == []
+  })
+}
+
+test "the coalman's high note is at 294 Hz, and not an octave under" with scenarios {
+  with_tool(() => {
+    (_, heard) = listen("the baker bought a new hat", 0)
+    expect ears.pitch(ears.between(heard[Int(Side.left)], 31_200, 31_300)).is_near(62.0, 1.0)
   })
 }
