@@ -28,27 +28,59 @@ baker says all of it. The exit code is 2 for a rumor with no words or more than 
 12 hours), and 1 if the file can't be saved.
 
 ## What's proved
-These are about the plan of the race. That the sound follows the plan is only tested.
+These hold for every sentence and seed. All but the last are about the plan of the race, from the
+sentence's syllables on. Reading the text as syllables, and making the sound follow the plan, are
+only tested.
+- Any sentence with a syllable in it can be raced. Cutting it down and planning the race can't panic,
+  and the canal has two to nine houses a side. A sentence of up to five seconds is raced whole.
 - Each retelling is the one before it on its bank, with one syllable taken further in one way and
   nothing else changed. It doesn't start until that one has ended.
-- A step up is at least 3 semitones, 0.3 seconds or two turns of a trill. For pitch, that's between
-  throats of one register. That a bank keeps to one register is only tested.
-- A new exaggeration goes further in its kind than anything in the rival version that it answers.
-  That this is the latest one heard across the water is only tested.
-- The winner has sung at every house, and the other bank didn't fall silent before it did.
-- The WAV's header has the right sizes for the number of frames that it's given, and each frame
-  takes four bytes. That this many frames follow is only tested.
+- A step up along a bank is at least 3 semitones, 0.3 seconds or two turns of a trill.
+- A new exaggeration goes to a higher level, in its kind, than anything in the rival versions whose
+  twists had crossed the water when it began. A twist has always crossed by the end of its own
+  retelling. That it does so 130 ms into its syllable is only tested.
+- The neighbors that are cast for a bank share a register, and the other bank has the other one. No
+  two on a bank have the same timbre, and none has the passerby's or the baker's. That's about their
+  names. That the timbres sound different is only tested.
+- The winner has sung at every house, and the other bank didn't fall silent before it did. The left
+  wins a dead heat.
+- Both banks have finished within a minute, and so has the time set aside for the cackle, which the
+  cackle always fits. The planner gets there by trying shorter canals, and one is proved to fit.
+- The WAV's header has the right sizes for the number of frames that it's given, the mixer gives
+  exactly the length that it's asked for, and each frame takes four bytes. That the command gives
+  them the same length is only tested.
 
-**Checked on every run:** the race and the time set aside for the cackle end within a minute, and no
-sample reaches full scale.
+Levels aren't pitches. Each bank counts its high notes from its own register, and the two are an
+octave apart, which keeps the banks distinct. So a man's 294 Hz beats a woman's 466 Hz, because it's
+further above his speaking voice.
 
-**Only tested:** the splitting into syllables; the pitch, loudness and beats of the voices, measured
-from their samples; that each bank is in its own ear, no throat is used twice, and overlapping
-voices differ in register and timbre; that the winner is the one who cackles; that the baker comes
-last, alone and unexaggerated; and that the same rumor and seed make the same file. No test can say
-whether the voices sound like people.
+The compiler also makes sure that planning, scoring and mixing read no clock, file or outside
+randomness. That the same rumor and seed make the same file is tested too.
+
+**Checked on every run:** no sample reaches full scale. A limiter sees to that, by rounding off
+whatever is over 70% of it.
+
+**Only tested, on generated rumors and seeds** (in the cues, before any sound is made):
+- Each neighbor sings the plan's pitches, holds and trills, on time and from their own bank, and just
+  one thing grows from house to house.
+- A bank has one voice at a time, voices that overlap differ in timbre, and the winner is the one who
+  cackles. Even the longest phrase passes five houses.
+- The baker says the vowels, stresses, pauses and questions that were typed. Those rumors are made
+  from nine words and nine kinds of gap, and other spellings have only examples.
+- The baker comes last, alone, small and unexaggerated. That's on many seeds of one rumor.
+
+**Only tested, by measuring samples:**
+- Every timbre sings in tune across both registers, and any two differ in spectrum, roughness or
+  shake by more than one differs from itself.
+- In three races, every high note is in the saved file, on time and in its bank's ear. Holds, trills
+  and beats are measured on one voice alone.
+- In two races, each neighbor's shutter and gasp, and the cackle, stand above all else in their ear.
+- In three races, the limiter touches under 3% of any second, and flattens no peak.
+
+No test can say whether the voices sound like people, or whether a person can tell them all apart.
 
 ## Where things are
 In src/, `reading` and `gist` find the syllables. `tellings`, `banks`, `races` and `cast` decide the
 story, and `stories` holds it. `score` turns it into cues with `delivery` and `reactions`. `voice` and
-`props` make the sounds, `canal` and `echo` mix them, and `wav` writes them.
+`props` make the sounds, `canal` and `echo` mix them, and `wav` writes them. For the tests,
+rumors.tests draws rumors and ears.tests measures sound.
