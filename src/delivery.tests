@@ -42,6 +42,21 @@ test "a statement falls at its end, and a question rises" {
   expect ears.pitch(ears.between(spoken("hat?"), 280, 320)) > 62.0
 }
 
+// The pitch at which "hat?" ends, before its pause and the voice's release.
+fn end_of_question(flourish: Flourish) -> F64 {
+  clip = performed(reading.read("hat?"), Telling { flourishes: [flourish], twist: none })
+  ends_ms = clip.size / 24 - 180
+  ears.pitch(ears.between(clip, ends_ms - 40, ends_ms))
+}
+
+test "a question that is held or trilled still rises" {
+  expect end_of_question(each(Flourish { longer: 1 }, Flourish { trill: 1 })) > 62.0
+}
+
+test "a question that is taken higher ends higher" {
+  expect end_of_question(Flourish { higher: 1 }) > end_of_question(Flourish {}) + 6.0
+}
+
 test "the mouth moves without clicking" {
   clip = spoken("the baker bought a new hat")
   expect every at in 1..clip.size { (clip[at] - clip[at - 1]).abs() < 0.3 }
