@@ -1,6 +1,7 @@
 import random
 import ./ears
 import ./reading
+import ./syllables { Ending }
 import ./tellings
 import ./voice
 
@@ -65,6 +66,24 @@ test "the mouth moves without clicking" {
 test "a lifted syllable is heard at its note" {
   (level, note) = each((1, 67.0), (3, 74.0), (6, 84.0))
   expect ears.pitch(ears.between(sung_hat(Flourish { higher: level }), 150, 250)).is_near(note, 0.8)
+}
+
+// The first, highest and last pitches of a phrase of one syllable.
+fn contour(phrase: [Syllable], flourish: Flourish, speaks_at: Int) -> List<F64> {
+  throat = Throat { ..plain, pitch: speaks_at }
+  gestures = say(phrase, Telling { flourishes: [flourish], twist: none }, throat, 0.1)
+  pitches = gestures.flat_map(gesture => [gesture.pitch, gesture.pitch + gesture.slide])
+  [pitches[0], pitches.max_by(pitch => pitch) else panic("no gestures"), pitches[pitches.size - 1]]
+}
+
+// The hardest step is from the highest speaking voice to the lowest.
+test "a lifted syllable is 3 semitones higher at its start, its top and its end" {
+  var phrase = reading.read(each("hat", "a"))
+  phrase[0].ending = each(Ending.all)
+  before = Flourish { higher: each(0..6), longer: each(0, 1), trill: each(0, 1) }
+  was = contour(phrase, before, 59)
+  now = contour(phrase, Flourish { ..before, higher: before.higher + 1 }, 51)
+  expect every at in 0..3 { now[at] >= was[at] + 3.0 }
 }
 
 test "a held syllable sounds all the way through" {

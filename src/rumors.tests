@@ -41,12 +41,13 @@ pub fn Rumor.heard(self) -> Text {
   if heard.ends_with(".") or heard.ends_with("?") { copy heard } else { "{heard}." }
 }
 
-// Tries the drawn rumor, three ordinary ones, and the densest and slowest that can be raced.
+// Tries the drawn rumor, four ordinary ones, and the densest and slowest that can be raced.
 pub fn each_rumor(drawn: Rumor) -> Text {
   each(
     drawn.typed(),
     "hat",
     "the baker bought a new hat",
+    "who is feeding the cat?",
     "did you hear that the gondolier's mother was seen in the market today?",
     "a ".repeat(100),
     "no! ".repeat(100),

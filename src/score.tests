@@ -78,17 +78,27 @@ test "each neighbor sings their own retelling, on time and from their own bank" 
   }
 }
 
-// What's sung on one syllable. `ms` is how long its vowel is held before any trill.
-data Note { pitch: F64, ms: Int, turns: Int }
+// What's sung on one syllable. It starts on `pitch` and finishes on `end`. `ms` is how long its
+// vowel lasts apart from any trill.
+data Note { pitch: F64, end: F64, ms: Int, turns: Int }
+
+fn Note.is_asked(self) -> Bool { @end >= @pitch + 4.0 }
 
 // Each syllable is a consonant, a vowel, any trill, a tail and a silence.
 fn notes(speech: [Gesture]) -> List<Note> {
   var sung = List<Note>(), from = 0
   for at, gesture in speech {
     if gesture.loudness > 0.0 { continue }
-    vowel = speech[from + 1]
-    turns = speech[from + 2..at - 1].count(turn => turn.pitch >= vowel.pitch + 2.0)
-    sung.push(Note { pitch: vowel.pitch, ms: vowel.ms, turns })
+    vowel = speech[from + 1..at - 1]
+    pitch = vowel[0].pitch
+    turns = vowel.count(turn => turn.pitch >= pitch + 2.0)
+    sung.push(Note {
+      pitch,
+      end: speech[at - 1].pitch,
+      ms: vowel.sum(part => part.ms) - 130 * turns,
+      turns,
+    })
+
     from = at + 1
   }
 
@@ -155,6 +165,16 @@ test "a listener hears just one thing grow from house to house" (rumor: Rumor, s
 
       expect growths == 1
     }
+  }
+}
+
+test "every neighbor asks just the questions that the passerby did" (rumor: Rumor, seed: u32) {
+  story = story_of(each_rumor(rumor), seed)
+  all = cues(story)
+  muttered = notes(all.filter(cue => cue.is_by(cast.passerby)).flat_map(cue => gestures(cue)))
+  for turn in story.turns() {
+    expect notes(speech_of(all, turn)).map(note => note.is_asked())
+      == muttered.map(note => note.is_asked())
   }
 }
 
