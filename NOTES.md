@@ -17,4 +17,5 @@
 - The banks take turns for the first fifth of the canal, and then overlap. The left bank speaks first, and wins a dead heat. The loser finishes the retelling that it's in.
 - Syllables come from rules of thumb for English spelling. Digits are read one at a time, and each letter of another script is one syllable. The libretto shows those letters as the nonsense that is sung.
 - A word is asked as a question if any of the marks after it is a question mark, as in "really?!". Symbols such as &, $, ½ and emoji aren't said.
+- An exaggerated syllable is sung on a steady note, and doesn't fall as speech does. A question still rises, after any hold and trill.
 - The seed is 0 unless it's given, and the rumor's text is mixed into it. The last speaker is the baker, whoever the rumor is about.

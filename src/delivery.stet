@@ -1,12 +1,13 @@
 // How a phrase is said: the rhythm, tune and mouth movements of its syllables.
 import ./sound { blend }
-import ./syllables { Mouth, Onset, Syllable, Vowel }
+import ./syllables { Ending, Mouth, Onset, Syllable, Vowel }
 import ./tellings { Flourish, Level, Telling, total_levels }
 import ./throats { Throat }
 import ./voice { Gesture }
 
 const onset_ms = 45
 const tail_ms = 40
+const drawl_ms = 90      // What the end of a clause adds to its last syllable.
 const half_turn_ms = 65  // A trill's turn is a note above and then the note itself.
 const trill_width = 3.0  // In semitones. A narrower trill would pass for vibrato.
 
@@ -31,7 +32,7 @@ table consonant(onset: Onset) -> Consonant {
 
 // Stressed syllables are longer, and speech slows down at the end of a clause.
 fn spoken_ms(syllable: Syllable) -> Int {
-  (if syllable.is_stressed { 240 } else { 135 }) + if syllable.ends_clause() { 90 } else { 0 }
+  (if syllable.is_stressed { 240 } else { 135 }) + if syllable.ends_clause() { drawl_ms } else { 0 }
 }
 
 fn pause_ms(syllable: Syllable) -> Int {
@@ -152,7 +153,7 @@ pub fn say(phrase: [Syllable], telling: Telling, throat: Throat, loudness: F64) 
     vowel: List<Gesture> = if flourish.total() == 0 {
       [spoken]
     } else {
-      sing(spoken, flourish, loudness)
+      sing(spoken, syllable.ending, flourish, loudness)
     }
 
     gestures.push(opening(syllable, vowel[0]))
@@ -163,10 +164,12 @@ pub fn say(phrase: [Syllable], telling: Telling, throat: Throat, loudness: F64) 
   gestures
 }
 
-// Returns a note that swells for as long as it's held, and then any trill.
-fn sing(spoken: Gesture, flourish: Flourish, loudness: F64) -> List<Gesture> {
+// Returns a note that swells for as long as it's held, and then any trill. A question's rise is
+// saved for the very end, so that the note itself stays in tune.
+fn sing(spoken: Gesture, ending: Ending, flourish: Flourish, loudness: F64) -> List<Gesture> {
+  rise_ms = if ending is :question { drawl_ms } else { 0 }
   note = Gesture {
-    ms: spoken.ms + hold_ms(flourish),
+    ms: spoken.ms + hold_ms(flourish) - rise_ms,
     mouth: spoken.mouth.toward(Vowel.ah.mouth, 0.15 + 0.04 * F64(flourish.higher)),
     pitch: spoken.pitch,
     loudness: loudness * (1.15 + 0.04 * F64(flourish.higher)),
@@ -178,6 +181,10 @@ fn sing(spoken: Gesture, flourish: Flourish, loudness: F64) -> List<Gesture> {
   upper = Gesture { ..main, pitch: main.pitch + trill_width, swell: 0.35 }
   var gestures: List<Gesture> = [note]
   for _ in 0..turns(flourish) { gestures.append([upper, main]) }
+  if rise_ms > 0 {
+    gestures.push(Gesture { ..main, ms: rise_ms, slide: spoken.slide })
+  }
+
   gestures
 }
 

@@ -84,7 +84,7 @@ data Note { pitch: F64, end: F64, ms: Int, turns: Int }
 
 fn Note.is_asked(self) -> Bool { @end >= @pitch + 4.0 }
 
-// Each syllable is a consonant, a vowel, any trill, a tail and a silence.
+// Each syllable is a consonant, a vowel, any trill and rise, a tail and a silence.
 fn notes(speech: [Gesture]) -> List<Note> {
   var sung = List<Note>(), from = 0
   for at, gesture in speech {
