@@ -18,6 +18,12 @@ cmp libretto piped-libretto
 "$PROGRAM" the baker bought a new hat --seed 1 -o other.wav > /dev/null
 if cmp -s gossip.wav other.wav; then exit 1; fi
 
+# The libretto stays out of a WAV that reaches standard output through a link.
+ln -s /dev/stdout linked.wav
+"$PROGRAM" the baker bought a new hat -o linked.wav 2> piped-libretto | cat > piped.wav
+cmp gossip.wav piped.wav
+cmp libretto piped-libretto
+
 # A quarter of an hour's story still reaches the bridge within the minute.
 "$PROGRAM" $(yes 'the baker bought a new hat,' | head -n 600) -o long.wav > libretto
 grep -Eq '^ *(0:[0-9]+) .* cackles' libretto
