@@ -11,7 +11,7 @@ the baker, very small, says what actually happened. Wear headphones: there's one
     tmp/main "it might rain" -o - > rain.wav                # or pipe it to a player
 
 It also prints a libretto to follow, where `^` is higher, a repeated letter is longer and `~` is a
-trill. With `-o -`, that goes to standard error.
+trill. If the sound goes to standard output, as with `-o -`, the libretto goes to standard error.
 
     0:01         a passerby               mutters  the baker bought a new hat
     0:03  left   Don Piero, hooting       trill    the baker bought a new ha~t

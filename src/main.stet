@@ -30,6 +30,12 @@ fn save(story: Story, frames: FrameCount, path: Path?) {
   })
 }
 
+// Standard output has many names, so this asks where the path leads.
+fn is_standard_output(path: Path?) -> Bool {
+  file = path else return true
+  io.is_same_file(file, "/dev/stdout")
+}
+
 fn main() -> u8 {
   options = cli.read<Options>("gossip") catch e { return cli.report(e) }
   story = stories.plan(options.words.join(" "), options.seed)
@@ -39,10 +45,10 @@ fn main() -> u8 {
     else return cli.report(cli.invalid("gossip", "that rumor is too long for a WAV file to hold"))
 
   path: Path? = if options.out is some(file) { file.path() } else { "gossip.wav" }
+  is_piped = is_standard_output(path) catch e { return io.report(1, "gossip: {e}") }
   save(story, frames, path) catch e { return io.report(1, "gossip: {e}") }
 
   // The libretto mustn't end up inside a WAV that's being piped.
-  is_piped = options.out is some(file) and file.text() is "-" | "/dev/stdout" | "/dev/fd/1"
   text = libretto.write(story)
   if is_piped { io.print_error(text.trim_end()) } else { Console.print(text.trim_end()) }
   0
