@@ -35,6 +35,11 @@ test "punctuation ends a clause, and an apostrophe doesn't end a word" {
   expect scansion("Well, isn’t it? It's true!") == "WELL.ISNT it?its TRUE."
 }
 
+test "a long dash and a Hindi full stop are pauses" {
+  expect scansion("he left—she stayed") == "he LEFT.she STAYED."
+  expect read("यह सच है। वह आया।").count(syllable => syllable.ends_clause()) == 2
+}
+
 test "a question stays one, whatever other marks are beside it" {
   marks = each("?!", "!?", "?...", "?”,", "? !", "？！", "‽", "⁈", "⁉", "⁇", "؟")
   expect scansion("did he really{marks}") == "DID he REAL-ly?"
