@@ -66,7 +66,7 @@ whatever is over 70% of it.
 - A bank has one voice at a time, voices that overlap differ in timbre, and the winner is the one who
   cackles. Even the longest phrase passes five houses.
 - The baker says the vowels, stresses, pauses and questions that were typed. Those rumors are made
-  from nine words and nine kinds of gap, and other spellings have only examples.
+  from nine words and eleven kinds of gap, and other spellings have only examples.
 - The baker comes last, alone, small and unexaggerated. That's on many seeds of one rumor.
 
 **Only tested, by measuring samples:**

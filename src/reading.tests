@@ -40,6 +40,21 @@ test "a long dash and a Hindi full stop are pauses" {
   expect read("यह सच है। वह आया।").count(syllable => syllable.ends_clause()) == 2
 }
 
+test "each script's commas and full stops are pauses, and its question marks ask" {
+  for mark in ",.;:!…—―。、，！．｡،؛۔।॥։።፣။។།".chars {
+    expect scansion("hat{mark} no") == "HAT.NO."
+  }
+
+  for mark in "?？﹖︖؟՞፧᥅꘏꛷❓❔".chars { expect scansion("hat{mark} no") == "HAT?NO." }
+}
+
+test "every mark that is listed is heard, whatever else is done to the text" {
+  for code in 0..0x2_0000 {
+    mark = Char.of(u32(code)) else continue
+    if punctuation(mark) is some(ending) { expect read("hat{mark}no")[0].ending == ending }
+  }
+}
+
 test "a question stays one, whatever other marks are beside it" {
   marks = each("?!", "!?", "?...", "?”,", "? !", "？！", "‽", "⁈", "⁉", "⁇", "؟")
   expect scansion("did he really{marks}") == "DID he REAL-ly?"

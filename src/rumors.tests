@@ -19,6 +19,8 @@ pub table Gap | typed: Str | heard: Str {
   hyphen      | "-"        | ""
   emoji       | " 🎩 "     | ""
   comma       | ", "       | "."
+  dash        | "—"        | "."
+  danda       | "। "       | "."
   shout       | "!! "      | "."
   question    | "? "       | "?"
   disbelief   | "?! "      | "?"
