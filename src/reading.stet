@@ -19,6 +19,12 @@ const digit_names: List<Text> = [
 // A letter of another script is read as one of these, so that any language has a rhythm.
 const stand_ins: List<Text> = ["ka", "mi", "to", "lu", "na", "bo", "di", "ha", "wo", "ra", "gu"]
 
+const question_marks = "?\u{37e}？﹖︖؟՞፧᥅꘏꛷‽⁇⁈⁉❓❔"
+
+// Every script's commas, colons and full stops, as pairs of a first and a last code point.
+const terminal_marks =
+  unicode.property_ranges("Terminal_Punctuation") else panic("no such property")
+
 // The letters are always a to z.
 type Word { letters: Text, ending: Ending }
 
@@ -36,42 +42,51 @@ pub fn read(sentence: Str) -> List<Syllable> {
 }
 
 fn split_words(sentence: Str) -> List<Word> {
-  var words = List<Word>(), letters = ""
-  for c in "{unicode.nfc(text_search.fold(sentence))} ".chars {
-    if c is 'a'..='z' {
-      letters.push_char(c)
-    } else if unicode.is_letter(c) {
-      letters.add(stand_ins[Int(c) % stand_ins.size])
-    } else if not is_silent_in_word(c) {
-      if not letters.is_empty() {
-        words.push(Word { letters: replace(edit letters, ""), ending: :word })
-      }
+  var words = List<Word>(), typed = ""
+  for c in "{sentence} ".chars {
+    if unicode.is_letter(c) or is_silent_in_word(c) {
+      typed.push_char(c)
+      continue
+    }
 
-      if unicode.digit_value(c) is some(digit) {
-        words.push(Word { letters: digit_names[digit], ending: :word })
-      }
+    letters = spell(replace(edit typed, ""))
+    if not letters.is_empty() { words.push(Word { letters, ending: :word }) }
+    if unicode.digit_value(c) is some(digit) {
+      words.push(Word { letters: digit_names[digit], ending: :word })
+    }
 
-      // A question stays one whatever marks follow it, as in "really?!".
-      if punctuation(c) is some(ending) and edit words.last() is some(last) {
-        if last.ending is not :question { last.ending = ending }
-      }
+    // A question stays one whatever marks follow it, as in "really?!".
+    if punctuation(c) is some(ending) and edit words.last() is some(last) {
+      if last.ending is not :question { last.ending = ending }
     }
   }
 
   words
 }
 
+// Returns a word as it's read, in a to z. Only words are folded, since that changes some marks.
+fn spell(typed: Str) -> Text {
+  var spelling = ""
+  for c in unicode.nfc(text_search.fold(typed)).chars {
+    if c is 'a'..='z' {
+      spelling.push_char(c)
+    } else if unicode.is_letter(c) {
+      spelling.add(stand_ins[Int(c) % stand_ins.size])
+    }
+  }
+
+  spelling
+}
+
 // Apostrophes and the vowel signs of other scripts add no syllable, and don't end their word.
 fn is_silent_in_word(c: Char) -> Bool {
-  c is '\'' | '’' or unicode.category(c) is :nonspacing_mark | :spacing_mark
+  text_search.fold("{c}") is "" | "'" or unicode.category(c) is :nonspacing_mark | :spacing_mark
 }
 
 fn punctuation(c: Char) -> Ending? {
-  match c {
-    '?' | '？' | '؟' | '‽' | '⁇' | '⁈' | '⁉' => :question
-    ',' | '.' | ';' | ':' | '!' | '…' | '—' | '。' | '、' | '，' => :clause
-    else => none
-  }
+  if question_marks.chars.has(c) { return :question }
+  is_terminal = terminal_marks.chunks(2).any(range => range[0] <= Int(c) <= range[1])
+  if is_terminal or c is '…' | '—' | '―' { :clause } else { none }
 }
 
 fn read_word(word: Word) -> List<Syllable> {

@@ -45,7 +45,7 @@ test "each script's commas and full stops are pauses, and its question marks ask
     expect scansion("hat{mark} no") == "HAT.NO."
   }
 
-  for mark in "?？﹖︖؟՞፧᥅꘏꛷❓❔".chars { expect scansion("hat{mark} no") == "HAT?NO." }
+  for mark in "?\u{37e}？﹖︖؟՞፧᥅꘏꛷❓❔".chars { expect scansion("hat{mark} no") == "HAT?NO." }
 }
 
 test "every mark that is listed is heard, whatever else is done to the text" {
