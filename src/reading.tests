@@ -65,6 +65,11 @@ test "a vowel sign doesn't break its word" {
   expect read("नमस्ते दुनिया").count(syllable => syllable.ends_word()) == 2
 }
 
+test "pasted bold letters are words, an accent can be an apostrophe, and an emoji isn't said" {
+  (typed, heard) = each(("the 𝐛𝐚𝐤𝐞𝐫", "the BA-ker."), ("it isn´t", "it ISNT."), ("ℹ️ hat", "HAT."))
+  expect scansion(typed) == heard
+}
+
 test "digits, accents, other scripts and words with no vowel all have a rhythm" {
   expect scansion("27 cats") == "TWO SE-ven CATS."
   expect scansion("Niccolò") == "nic-CO-lo."
