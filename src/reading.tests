@@ -1,3 +1,5 @@
+import ./rumors { Rumor }
+
 // Shows the syllables with hyphens between them, and the stressed ones in capitals.
 fn scansion(sentence: Str) -> Text {
   var shown = ""
@@ -68,6 +70,37 @@ test "a vowel sign doesn't break its word" {
 test "pasted bold letters are words, an accent can be an apostrophe, and an emoji isn't said" {
   (typed, heard) = each(("the 𝐛𝐚𝐤𝐞𝐫", "the BA-ker."), ("it isn´t", "it ISNT."), ("ℹ️ hat", "HAT."))
   expect scansion(typed) == heard
+}
+
+// Sets the small letters in the alphabet that starts at `a`, and puts `joiner` after each.
+fn restyle(text: Str, a: Char, joiner: Str) -> Text {
+  text.char_list()
+    .map(c => {
+      if c is not 'a'..='z' { return "{c}" }
+      styled = Char.of(u32(Int(a) + Int(c) - Int('a'))) else panic("not an alphabet")
+      "{styled}{joiner}"
+    })
+    .join("")
+}
+
+test "a rumor reads the same in any typeface, and with invisible joiners" (rumor: Rumor) {
+  plain = Rumor { ..rumor, times: 1 }.typed()
+  a = each('a', 'ａ', '𝐚', '𝒂', '𝓪', '𝔞', '𝕒', '𝗮', '𝚊')
+  joiner = each("", "\u{ad}", "\u{200c}", "\u{200d}", "\u{2060}", "\u{feff}")
+  expect read(restyle(plain, a, joiner)) == read(plain)
+}
+
+test "whatever is typed for an apostrophe is one" {
+  for mark in "'’‘ʼʻ′＇´`".chars { expect read("isn{mark}t") == read("isn't") }
+}
+
+test "no picture or invisible character is said" {
+  ranges = unicode.property_ranges("Extended_Pictographic") else panic("no such property")
+  for code in 0..0x2_0000 {
+    c = Char.of(u32(code)) else continue
+    is_picture = ranges.chunks(2).any(range => range[0] <= code <= range[1])
+    if is_picture or unicode.is_default_ignorable(c) { expect scansion("{c}") == "" }
+  }
 }
 
 test "digits, accents, other scripts and words with no vowel all have a rhythm" {
