@@ -19,6 +19,7 @@ const digit_names: List<Text> = [
 // A letter of another script is read as one of these, so that any language has a rhythm.
 const stand_ins: List<Text> = ["ka", "mi", "to", "lu", "na", "bo", "di", "ha", "wo", "ra", "gu"]
 
+const zero_width_space = '\u{200b}'
 const question_marks = "?\u{37e}？﹖︖؟՞፧᥅꘏꛷‽⁇⁈⁉❓❔"
 
 // Every script's commas, colons and full stops, as pairs of a first and a last code point.
@@ -44,7 +45,7 @@ pub fn read(sentence: Str) -> List<Syllable> {
 fn split_words(sentence: Str) -> List<Word> {
   var words = List<Word>(), typed = ""
   for c in "{sentence} ".chars {
-    if unicode.is_letter(c) or is_silent_in_word(c) {
+    if is_spoken_letter(c) or is_silent_in_word(c) {
       typed.push_char(c)
       continue
     }
@@ -64,13 +65,14 @@ fn split_words(sentence: Str) -> List<Word> {
   words
 }
 
-// Returns a word as it's read, in a to z. Only words are folded, since that changes some marks.
+// Returns a word as it's read, in plain a to z. Only words are folded, since that changes some
+// marks.
 fn spell(typed: Str) -> Text {
   var spelling = ""
-  for c in unicode.nfc(text_search.fold(typed)).chars {
+  for c in unicode.nfc(text_search.fold(unicode.nfkc(typed))).chars {
     if c is 'a'..='z' {
       spelling.push_char(c)
-    } else if unicode.is_letter(c) {
+    } else if is_spoken_letter(c) {
       spelling.add(stand_ins[Int(c) % stand_ins.size])
     }
   }
@@ -78,9 +80,17 @@ fn spell(typed: Str) -> Text {
   spelling
 }
 
-// Apostrophes and the vowel signs of other scripts add no syllable, and don't end their word.
+// Unicode counts one emoji and a few blanks as letters.
+fn is_spoken_letter(c: Char) -> Bool {
+  unicode.is_letter(c) and c != 'ℹ' and not unicode.is_default_ignorable(c)
+}
+
+// Apostrophes, the vowel signs of other scripts and invisible joiners add no syllable, and don't
+// end their word.
 fn is_silent_in_word(c: Char) -> Bool {
-  text_search.fold("{c}") is "" | "'" or unicode.category(c) is :nonspacing_mark | :spacing_mark
+  text_search.fold("{c}") is "'" | "´" | "`"
+    or unicode.category(c) is :nonspacing_mark | :spacing_mark
+    or (unicode.is_default_ignorable(c) and c != zero_width_space)
 }
 
 fn punctuation(c: Char) -> Ending? {
