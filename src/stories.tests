@@ -35,3 +35,8 @@ test "any text with a word in it makes a story" (rumor: Text, seed: Int) {
 test "even the longest phrase passes five houses" (rumor: Rumor, seed: Int) {
   expect story_of(rumor, seed).race.houses >= 5
 }
+
+test "a loser who is a house behind doesn't dawdle past the end of the race" {
+  story = plan("hat", 2476) else panic("no story")
+  expect story.turns().all(turn => turn.retelling.opens_ms <= story.race.won_ms())
+}
