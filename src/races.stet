@@ -28,8 +28,8 @@ pub fn Race.over_ms(self) -> Int {
   max(@won_ms() + cackle_ms, @bank(@winner.other()).latest().ends_ms)
 }
 
-// The winner has sung at every house, and the other bank was still singing when it finished. A
-// dead heat goes to the left.
+// The winner has sung at every house, and the other bank was still singing when it finished, but
+// opened no shutter after that. A dead heat goes to the left.
 spec fn is_fairly_won(race: Race) -> Bool {
   (winner, loser) = if race.winner is :left {
     (race.left, race.right)
@@ -41,6 +41,7 @@ spec fn is_fairly_won(race: Race) -> Bool {
     and loser.retellings.size <= race.houses
     and winner.latest().ends_ms <= loser.latest().ends_ms
     and (race.winner is :left or winner.latest().ends_ms < loser.latest().ends_ms)
+    and every retelling in loser.retellings { retelling.opens_ms <= winner.latest().ends_ms }
 }
 
 // A wordier rumor gets a shorter canal, so that it still reaches the bridge within the minute.
