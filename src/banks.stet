@@ -20,8 +20,7 @@ pub const lead_in_ms = 520
 // How much of the exaggerated syllable has to be sung before the other bank gets the point.
 const recognition_ms = 130
 
-// A neighbor takes less than this to get to the shutter. If it were more than `recognition_ms`, a
-// twist could land unheard.
+// A neighbor takes less than this to get to the shutter.
 const dawdle_ms = 120
 
 // The longest that a phrase can take to say plainly. `gist` cuts a sentence down to fit.
@@ -105,11 +104,10 @@ pub spec fn outdoes_all_heard(bank: Bank, across: Bank) -> Bool {
   }
 }
 
-// No house has waited so long that a twist which is yet to be planned could land before it speaks.
+// No house has waited past the end of the rival's latest retelling. That one may win the race, or
+// the next may land unheard.
 pub spec fn keeps_pace(bank: Bank, across: Bank) -> Bool {
-  every retelling in bank.retellings {
-    retelling.opens_ms < across.latest().ends_ms + recognition_ms
-  }
+  every retelling in bank.retellings { retelling.opens_ms <= across.latest().ends_ms }
 }
 
 // Opens the next house's shutter, no sooner than `earliest_ms`.
@@ -129,7 +127,8 @@ pub fn Bank.pass_on(edit self, phrase: [Syllable], across: Bank, earliest_ms: In
   claim outdoes_all_heard(self, across) and outdoes_all_heard(across, self)
   claim keeps_pace(self, across) and keeps_pace(across, self)
 
-  opens_ms = max(@latest().ends_ms, earliest_ms) + rng.below(dawdle_ms)
+  ready_ms = max(@latest().ends_ms, earliest_ms)
+  opens_ms = min(ready_ms + rng.below(dawdle_ms), across.latest().ends_ms)
   starts_ms = opens_ms + lead_in_ms
   telling = tellings.retell(phrase, @latest().telling, across.heard_by(starts_ms), edit rng)
   twist = telling.twist else panic("a retelling has a twist")
