@@ -15,4 +15,10 @@ test "the baker says all of a sentence that was too long to race" {
   expect lines[lines.size - 1].ends_with(rumor)
 }
 
+// With these seeds, the loser's shutter is open but the cackle comes before its first syllable.
+test "the lines are in the order that they're heard" {
+  story = stories.plan("hat", each(1215, 2942)) else panic("no story")
+  expect write(story).lines().map(line => copy line.first_bytes(4)).is_sorted()
+}
+
 expect clock(61_999) == "1:01"
