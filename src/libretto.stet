@@ -4,30 +4,35 @@ import ./stories { Story, Turn }
 import ./syllables { Spelling, Syllable }
 import ./tellings { Flourish, Telling }
 
+type Line { ms: Int, cells: List<Text> }
+
 pub fn write(story: Story) -> Text {
   race = story.race
-  mutter = plain(story.phrase)
-  var rows = List<List<Text>>()
-  rows.push([clock(race.left.source.starts_ms()), "", "a passerby", "mutters", mutter])
-  for turn in story.turns() { rows.push(row(story.phrase, turn)) }
-
-  winner = story.winner()
-  rows.push([
-    clock(race.won_ms()),
-    race.winner.name,
-    winner.name,
-    "cackles",
-    "(first to the bridge)",
+  var lines = story.turns().map(turn => line_for(story.phrase, turn))
+  lines.append([
+    Line {
+      ms: race.left.source.starts_ms(),
+      cells: ["", "a passerby", "mutters", plain(story.phrase)],
+    },
+    Line {
+      ms: race.won_ms(),
+      cells: [race.winner.name, story.winner().name, "cackles", "(first to the bridge)"],
+    },
+    Line { ms: story.baker_ms(), cells: ["", "the baker, very small", "", plain(story.sentence)] },
   ])
-  rows.push([clock(story.baker_ms()), "", "the baker, very small", "", plain(story.sentence)])
+
+  rows = lines.sorted_by(line => line.ms).map(line => [clock(line.ms)] + line.cells)
   unicode.format_table(rows, [:right, :left, :left, :left, :left])
 }
 
-fn row(phrase: [Syllable], turn: Turn) -> List<Text> {
+fn line_for(phrase: [Syllable], turn: Turn) -> Line {
   telling = turn.retelling.telling
   twist = telling.twist else panic("a retelling has a twist")
   who = "{turn.neighbor.name}, {turn.neighbor.throat.timbre.name}"
-  [clock(turn.retelling.starts_ms()), turn.side.name, who, twist.way.name, spell(phrase, telling)]
+  Line {
+    ms: turn.retelling.starts_ms(),
+    cells: [turn.side.name, who, twist.way.name, spell(phrase, telling)],
+  }
 }
 
 fn clock(ms: Int) -> Text { "{ms / 60_000}:{(ms / 1000 % 60).zero_pad(2)}" }
