@@ -6,30 +6,52 @@ import ./syllables { Syllable }
 // If a phrase took longer to say, a minute would hold too few retellings to reach an opera.
 const max_ms = 5000
 
+// The phrase is a run of the sentence's own syllables, though its last may end differently.
+spec fn is_excerpt(phrase: [Syllable], sentence: [Syllable], from: Int) -> Bool {
+  0 <= from <= sentence.size - phrase.size and every at in 0..phrase.size {
+    phrase[at] == sentence[from + at]
+      or (at == phrase.size - 1
+        and phrase[at] == Syllable { ..sentence[from + at], ending: :clause })
+  }
+}
+
 // Returns the whole of an ordinary sentence, and the juiciest stretch of a long one.
 pub fn of(sentence: [Syllable]) -> List<Syllable> {
   proved require sentence.size > 0
   claim never panics
   claim is_raceable(result)
   claim if plain_length_ms(sentence) <= 5000 { result == sentence }
+  claim plain_length_ms(result) >= min(plain_length_ms(sentence), 2500)
+  claim any from in 0..sentence.size { is_excerpt(result, sentence, from) }
 
-  if plain_length_ms(sentence) <= max_ms { return copy sentence }
+  if plain_length_ms(sentence) <= max_ms {
+    prove is_excerpt(sentence, sentence, 0)
+    return copy sentence
+  }
 
   var best = sentence[..0], best_appeal = -1
+  spec var best_from = 0
   for from in 0..sentence.size {
     invariant plain_length_ms(best) <= max_ms
+    invariant 0 <= best_from <= sentence.size - best.size
+      and best == sentence[best_from..best_from + best.size]
+    invariant if best.size > 0 { plain_length_ms(best) >= max_ms / 2 }
     invariant if best.size == 0 { from == 0 and best_appeal == -1 }
 
     var ms = 0
     for to in from + 1..=sentence.size {
       invariant ms == plain_length_ms(sentence[from..to - 1]) and ms <= max_ms
       invariant plain_length_ms(best) <= max_ms
+      invariant 0 <= best_from <= sentence.size - best.size
+        and best == sentence[best_from..best_from + best.size]
+      invariant if best.size > 0 { plain_length_ms(best) >= max_ms / 2 }
       invariant if best.size == 0 { from == 0 and best_appeal == -1 and ms < max_ms / 2 }
 
       ms += delivery.plain_ms(sentence[to - 1])
       if ms > max_ms { break }
       if ms >= max_ms / 2 and appeal(sentence, from, to) > best_appeal {
         best = sentence[from..to]
+        spec best_from = from
         best_appeal = appeal(sentence, from, to)
       }
     }
@@ -38,6 +60,7 @@ pub fn of(sentence: [Syllable]) -> List<Syllable> {
   var gist = copy best
   edit last = gist[gist.size - 1]
   if not last.ends_clause() { last.ending = :clause }
+  prove is_excerpt(gist, sentence, best_from)
   gist
 }
 
