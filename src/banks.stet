@@ -120,6 +120,7 @@ pub fn Bank.pass_on(edit self, phrase: [Syllable], across: Bank, earliest_ms: In
   proved require outdoes_all_heard(self, across) and outdoes_all_heard(across, self)
   proved require keeps_pace(self, across) and keeps_pace(across, self)
   claim never panics
+  claim @source == old @source
   claim @retellings.size == old @retellings.size + 1 and is_telling(self, phrase)
   claim levels_used(@latest().telling, across.latest().telling)
     <= levels_used((old self).latest().telling, across.latest().telling) + 1

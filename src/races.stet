@@ -5,7 +5,7 @@ import ./banks {
 }
 import ./delivery
 import ./syllables { Syllable }
-import ./tellings { levels_used }
+import ./tellings { Flourish, levels_used }
 
 const minute_ms = 60_000
 const opening_ms = 900  // The water has the canal to itself at first.
@@ -44,11 +44,22 @@ spec fn is_fairly_won(race: Race) -> Bool {
     and every retelling in loser.retellings { retelling.opens_ms <= winner.latest().ends_ms }
 }
 
+// Both banks overhear the whole phrase, with nothing exaggerated.
+spec fn starts_plainly(race: Race, phrase: [Syllable]) -> Bool {
+  mutter = race.left.source.telling
+  race.right.source == race.left.source
+    and mutter.flourishes.size == phrase.size
+    and every flourish in mutter.flourishes {
+      flourish == Flourish { higher: 0, longer: 0, trill: 0 }
+    }
+}
+
 // A wordier rumor gets a shorter canal, so that it still reaches the bridge within the minute.
 pub fn run(phrase: [Syllable], edit rng: Rng) -> Race {
   proved require is_raceable(phrase)
   claim never panics
   claim terminates
+  claim starts_plainly(result, phrase)
   claim is_fairly_won(result)
   claim outdoes_all_heard(result.left, result.right)
     and outdoes_all_heard(result.right, result.left)
@@ -71,6 +82,7 @@ fn run_past(houses: Size, phrase: [Syllable], edit rng: Rng) -> Race {
   proved require is_raceable(phrase) and 1 <= houses <= max_houses
   claim never panics
   claim terminates
+  claim starts_plainly(result, phrase)
   claim is_fairly_won(result) and result.houses == houses
   claim outdoes_all_heard(result.left, result.right)
     and outdoes_all_heard(result.right, result.left)
@@ -82,6 +94,7 @@ fn run_past(houses: Size, phrase: [Syllable], edit rng: Rng) -> Race {
   var left = Bank(mutter), right = Bank(mutter)
   loop {
     decreases 2 * houses - left.retellings.size - right.retellings.size
+    invariant left.source == mutter and right.source == mutter
     invariant is_telling(left, phrase) and left.retellings.size <= houses
     invariant is_telling(right, phrase) and right.retellings.size <= houses
     invariant outdoes_all_heard(left, right) and outdoes_all_heard(right, left)

@@ -66,23 +66,21 @@ pub spec fn goes_no_further(earlier: Telling, later: Telling) -> Bool {
     and earlier.record(:trill) <= later.record(:trill)
 }
 
-// One of a flourish's three levels has gone up, and the other two are as they were.
-spec fn has_grown_once(before: Flourish, after: Flourish) -> Bool {
-  (after.higher > before.higher and after.longer == before.longer and after.trill == before.trill)
-    or (after.higher == before.higher
-      and after.longer > before.longer
-      and after.trill == before.trill)
-    or (after.higher == before.higher
-      and after.longer == before.longer
-      and after.trill > before.trill)
+// This one of a flourish's three levels has gone up, and the other two are as they were.
+spec fn has_grown_once(before: Flourish, after: Flourish, way: Exaggeration) -> Bool {
+  match way {
+    :higher => after.higher > before.higher and after == Flourish { ..before, higher: after.higher }
+    :longer => after.longer > before.longer and after == Flourish { ..before, longer: after.longer }
+    :trill => after.trill > before.trill and after == Flourish { ..before, trill: after.trill }
+  }
 }
 
-// The syllable that the twist names has grown once, and every other is as it was.
+// The syllable that the twist names has grown in the twist's way, and every other is as it was.
 pub spec fn grows_from(before: Telling, after: Telling) -> Bool {
   after.flourishes.size == before.flourishes.size
     and after.twist is some(twist)
     and twist.at < before.flourishes.size
-    and has_grown_once(before.flourishes[twist.at], after.flourishes[twist.at])
+    and has_grown_once(before.flourishes[twist.at], after.flourishes[twist.at], twist.way)
     and every at in 0..before.flourishes.size {
       at == twist.at or after.flourishes[at] == before.flourishes[at]
     }
