@@ -27,13 +27,15 @@ const terminal_marks =
   unicode.property_ranges("Terminal_Punctuation") else panic("no such property")
 
 // The letters are always a to z.
-type Word { letters: Text, ending: Ending }
+type Word { letters: Text, ending: Ending } where letters.is_ascii()
 
 // The letters of a word that spell one vowel sound.
 type Nucleus { start: Int, end: Int }
 
 // Returns no syllables if the sentence has no letters or digits.
 pub fn read(sentence: Str) -> List<Syllable> {
+  claim never panics
+
   var words = split_words(sentence)
   if edit words.last() is some(last) {
     if last.ending is :word { last.ending = :clause }
@@ -68,6 +70,8 @@ fn split_words(sentence: Str) -> List<Word> {
 // Returns a word as it's read, in plain a to z. Only words are folded, since that changes some
 // marks.
 fn spell(typed: Str) -> Text {
+  claim result.is_ascii()
+
   var spelling = ""
   for c in unicode.nfc(text_search.fold(unicode.nfkc(typed))).chars {
     if c is 'a'..='z' {
@@ -95,7 +99,8 @@ fn is_silent_in_word(c: Char) -> Bool {
 
 fn punctuation(c: Char) -> Ending? {
   if question_marks.chars.has(c) { return :question }
-  is_terminal = terminal_marks.chunks(2).any(range => range[0] <= Int(c) <= range[1])
+  is_terminal =
+    terminal_marks.chunks(2).any(range => range is [first, last] and first <= Int(c) <= last)
   if is_terminal or c is '…' | '—' | '―' { :clause } else { none }
 }
 
@@ -104,6 +109,9 @@ fn read_word(word: Word) -> List<Syllable> {
   nuclei = find_nuclei(letters)
   var spellings = List<Spelling>(), from = 0
   for at, nucleus in nuclei {
+    invariant spellings.size == at and 0 <= from
+    invariant if at < nuclei.size { from <= nuclei[at].start }
+
     to = if nuclei.get(at + 1) is some(next) {
       boundary(letters, nucleus.end, next.start)
     } else {
@@ -139,10 +147,21 @@ fn read_word(word: Word) -> List<Syllable> {
   })
 }
 
+spec fn are_in_order(nuclei: [Nucleus], letters: Int) -> Bool {
+  every at in 0..nuclei.size {
+    0 <= nuclei[at].start <= nuclei[at].end <= letters
+      and (at == 0 or nuclei[at - 1].end <= nuclei[at].start)
+  }
+}
+
 // Every word has at least one. A word such as "hmm" gets an empty one at its end.
 fn find_nuclei(word: Str) -> List<Nucleus> {
+  claim result.size > 0 and are_in_order(result, word.size)
+
   var nuclei = List<Nucleus>()
   for at in 0..word.size {
+    invariant are_in_order(nuclei, at)
+
     if not is_vowel(word, at) { continue }
     if edit nuclei.last() is some(last) {
       if last.end == at and not starts_new_vowel(word, at) {
