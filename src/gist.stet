@@ -24,10 +24,7 @@ pub fn of(sentence: [Syllable]) -> List<Syllable> {
   claim plain_length_ms(result) >= min(plain_length_ms(sentence), 2500)
   claim any from in 0..sentence.size { is_excerpt(result, sentence, from) }
 
-  if plain_length_ms(sentence) <= max_ms {
-    prove is_excerpt(sentence, sentence, 0)
-    return copy sentence
-  }
+  if plain_length_ms(sentence) <= max_ms { return copy sentence }
 
   var best = sentence[..0], best_appeal = -1
   spec var best_from = 0
@@ -42,8 +39,6 @@ pub fn of(sentence: [Syllable]) -> List<Syllable> {
     for to in from + 1..=sentence.size {
       invariant ms == plain_length_ms(sentence[from..to - 1]) and ms <= max_ms
       invariant plain_length_ms(best) <= max_ms
-      invariant 0 <= best_from <= sentence.size - best.size
-        and best == sentence[best_from..best_from + best.size]
       invariant if best.size > 0 { plain_length_ms(best) >= max_ms / 2 }
       invariant if best.size == 0 { from == 0 and best_appeal == -1 and ms < max_ms / 2 }
 

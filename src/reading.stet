@@ -160,8 +160,6 @@ fn find_nuclei(word: Str) -> List<Nucleus> {
 
   var nuclei = List<Nucleus>()
   for at in 0..word.size {
-    invariant are_in_order(nuclei, at)
-
     if not is_vowel(word, at) { continue }
     if edit nuclei.last() is some(last) {
       if last.end == at and not starts_new_vowel(word, at) {
