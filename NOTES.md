@@ -3,9 +3,11 @@
 ## Open questions about the spec
 - Is "the previous one" the last retelling on the same bank, or on either? Here it's the same bank's, so that two different operas grow. The other bank only sets the mark to beat.
 - A very long sentence can't be retold many times "within a minute". Here the neighbors race just its juiciest stretch, and the baker still says all of it.
+- Should a high note "outdo" the other bank's in real pitch? Here each bank counts from its own register (rule 2), so in nearly every race a man answers a woman's high note with a lower one. Beating her real pitch would take one shared register, and the banks would be harder to tell apart.
+- Should numbers, symbols and abbreviations be said as a person would? Here "27" is "two seven", "1st" is "one st", "&" is silent, and "Mr. Smith" has a pause in it. Doing better would take a dictionary, which would also mend "hundred", "café" and "didn't", now one syllable each.
 
 ## What must always hold
-1. Each retelling is the one before it on its bank with exactly one new exaggeration, big enough to hear. The rest of the tune and the rhythm stay.
+1. Each retelling is the one before it on its bank with exactly one new exaggeration, big enough to hear. The rest of the tune and the rhythm stay, and a question stays a question.
 2. Each new exaggeration beats, in its own kind, whatever last came across the water. That's counted in levels, and each bank counts pitch from its own register, an octave from the other's. So a low voice's 294 Hz can beat a high voice's 466 Hz.
 3. I can tell the voices apart: one bank in each ear, one speaker at a time on a bank, and no throat used twice.
 4. The race is over within a minute, and the cackle goes to the bank that reached the bridge first.
@@ -14,9 +16,9 @@
 
 ## Other rules
 - A wordier rumor passes fewer houses, so that it still reaches the bridge in time. A short one passes nine on each bank.
-- The banks take turns for the first fifth of the canal, and then overlap. The left bank speaks first, and wins a dead heat. The loser finishes the retelling that it's in.
+- The banks take turns for the first fifth of the canal, and then overlap. The left bank speaks first, and wins a dead heat. The loser finishes the retelling that it's in, which counts from the bang of its shutter.
 - Syllables come from rules of thumb for English spelling. Accents and typefaces, as in 𝐛𝐨𝐥𝐝, make no difference. Digits are read one at a time, and each letter of another script is one syllable. The libretto shows those letters as the nonsense that is sung.
 - There's a pause at any script's commas, colons and full stops, even in "Mr." and "3.50", and at ! … and —. There's none at a hyphen, a short dash, a bracket or a line break.
 - A word is asked as a question if any of the marks after it is a question mark, as in "really?!". A Greek one that is typed as a semicolon only pauses. Symbols such as &, $, ½ and emoji aren't said.
-- An exaggerated syllable is sung on a steady note, and doesn't fall as speech does. A question still rises, after any hold and trill.
+- An exaggerated syllable is sung on a steady note, and doesn't fall as speech does. A question's rise comes after any hold and trill.
 - The seed is 0 unless it's given, and the rumor's text is mixed into it. The last speaker is the baker, whoever the rumor is about.

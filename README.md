@@ -28,22 +28,26 @@ baker says all of it. The exit code is 2 for a rumor with no words or more than 
 12 hours), and 1 if the file can't be saved.
 
 ## What's proved
-These hold for every sentence and seed. All but the last are about the plan of the race, from the
-sentence's syllables on. Reading the text as syllables, and making the sound follow the plan, are
-only tested.
-- Any sentence with a syllable in it can be raced. Cutting it down and planning the race can't panic,
-  and the canal has two to nine houses a side. A sentence of up to five seconds is raced whole.
-- Each retelling is the one before it on its bank, with one syllable taken further in one way and
-  nothing else changed. It doesn't start until that one has ended.
-- A step up along a bank is at least 3 semitones, 0.3 seconds or two turns of a trill.
+These hold for every sentence and seed. All but the last are about the plan of the race. That the
+text is read as the right syllables, that the juiciest are picked, and that the sound follows the
+plan are only tested.
+- Any sentence with a syllable in it can be raced. Reading it, cutting it down and planning the race
+  can't panic, and the canal has two to nine houses a side.
+- A sentence of up to five seconds is raced whole. Of a longer one, the neighbors race an unbroken
+  stretch of at least 2.5 seconds.
+- Both banks start from the same plain mutter. Each retelling is the one before it on its bank, with
+  one syllable taken further in one way and nothing else changed. It doesn't start until that one
+  has ended.
+- A step up along a bank is at least 3 semitones, 0.3 seconds or two turns of a trill. The semitones
+  are those that the syllable starts on. That its top and its end go up as far is only tested.
 - A new exaggeration goes to a higher level, in its kind, than anything in the rival versions whose
   twists had crossed the water when it began. A twist has always crossed by the end of its own
   retelling. That it does so 130 ms into its syllable is only tested.
 - The neighbors that are cast for a bank share a register, and the other bank has the other one. No
   two on a bank have the same timbre, and none has the passerby's or the baker's. That's about their
   names. That the timbres sound different is only tested.
-- The winner has sung at every house, and the other bank didn't fall silent before it did. The left
-  wins a dead heat.
+- The winner has sung at every house, and the other bank didn't fall silent before it did. No
+  shutter on that bank opens after the race is won. The left wins a dead heat.
 - Both banks have finished within a minute, and so has the time set aside for the cackle, which the
   cackle always fits. The planner gets there by trying shorter canals, and one is proved to fit.
 - The WAV's header has the right sizes for the number of frames that it's given, the mixer gives
@@ -62,7 +66,7 @@ whatever is over 70% of it.
 
 **Only tested, on generated rumors and seeds** (in the cues, before any sound is made):
 - Each neighbor sings the plan's pitches, holds and trills, on time and from their own bank, and just
-  one thing grows from house to house.
+  one thing grows from house to house. A question stays a question.
 - A bank has one voice at a time, voices that overlap differ in timbre, and the winner is the one who
   cackles. Even the longest phrase passes five houses.
 - The baker says the vowels, stresses, pauses and questions that were typed. Those rumors are made
