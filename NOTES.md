@@ -1,10 +1,7 @@
 # Notes
 
 ## Open questions about the spec
-- Is "the previous one" the last retelling on the same bank, or on either? Here it's the same bank's, so that two different operas grow. The other bank only sets the mark to beat.
-- A very long sentence can't be retold many times "within a minute". Here the neighbors race just its juiciest stretch, and the baker still says all of it.
-- Should a high note "outdo" the other bank's in real pitch? Here each bank counts from its own register (rule 2), so in nearly every race a man answers a woman's high note with a lower one. Beating her real pitch would take one shared register, and the banks would be harder to tell apart.
-- Should numbers, symbols and abbreviations be said as a person would? Here "27" is "two seven", "1st" is "one st", "&" is silent, and "Mr. Smith" has a pause in it. Doing better would take a dictionary, which would also mend "hundred", "café" and "didn't", now one syllable each.
+None.
 
 ## What must always hold
 1. Each retelling is the one before it on its bank with exactly one new exaggeration, big enough to hear. The rest of the tune and the rhythm stay, and a question stays a question.
