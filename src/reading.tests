@@ -141,3 +141,8 @@ test "a word's syllables spell the word" (first: Letter, rest: List<Letter>) {
   word = first.name + rest.map(letter => letter.name).join("")
   expect read(word).map(syllable => syllable.spelling.text()).join("") == word
 }
+
+test "didn't has two beats, and aren't has one" {
+  expect scansion("Maria didn't come home") == "ma-RI-a DI-dnt COME HOME."
+  expect scansion("they aren't") == "they ARENT."
+}
