@@ -11,6 +11,7 @@ const little_words: List<Text> = [
 
 const weak_prefixes: List<Text> = ["a", "be", "con", "de", "dis", "ex", "for", "re", "un"]
 const suffixes_after_silent_e: List<Text> = ["", "ly", "ful", "less", "ment", "ness", "thing"]
+const one_beat_negatives: List<Text> = ["aint", "arent", "cant", "dont", "shant", "werent", "wont"]
 
 const digit_names: List<Text> = [
   "zero", "one", "two", "three", "four", "five", "six", "seven", "eight", "nine",
@@ -26,8 +27,8 @@ const question_marks = "?\u{37e}？﹖︖؟՞፧᥅꘏꛷‽⁇⁈⁉❓❔"
 const terminal_marks =
   unicode.property_ranges("Terminal_Punctuation") else panic("no such property")
 
-// The letters are always a to z.
-type Word { letters: Text, ending: Ending } where letters.is_ascii()
+// The letters are always a to z. A negative is a word that ends in n't.
+type Word { letters: Text, is_negative: Bool = false, ending: Ending } where letters.is_ascii()
 
 // The letters of a word that spell one vowel sound.
 type Nucleus { start: Int, end: Int }
@@ -52,8 +53,10 @@ fn split_words(sentence: Str) -> List<Word> {
       continue
     }
 
-    letters = spell(replace(edit typed, ""))
-    if not letters.is_empty() { words.push(Word { letters, ending: :word }) }
+    letters = spell(typed)
+    is_negative = letters.ends_with("nt") and last_part(typed) == "t"
+    if not letters.is_empty() { words.push(Word { letters, is_negative, ending: :word }) }
+    typed.clear()
     if unicode.digit_value(c) is some(digit) {
       words.push(Word { letters: digit_names[digit], ending: :word })
     }
@@ -84,15 +87,23 @@ fn spell(typed: Str) -> Text {
   spelling
 }
 
+// Returns the letters after the last apostrophe inside a word, or all of them if it has none.
+fn last_part(typed: Str) -> Text {
+  parts = typed.char_list().split_where(is_apostrophe).map(part => spell(Text.from_chars(part)))
+  parts.last_where(part => not part.is_empty()) else ""
+}
+
 // Unicode counts one emoji and a few blanks as letters.
 fn is_spoken_letter(c: Char) -> Bool {
   unicode.is_letter(c) and c != 'ℹ' and not unicode.is_default_ignorable(c)
 }
 
+fn is_apostrophe(c: Char) -> Bool { text_search.fold("{c}") is "'" | "´" | "`" }
+
 // Apostrophes, the vowel signs of other scripts and invisible joiners add no syllable, and don't
 // end their word.
 fn is_silent_in_word(c: Char) -> Bool {
-  text_search.fold("{c}") is "'" | "´" | "`"
+  is_apostrophe(c)
     or unicode.category(c) is :nonspacing_mark | :spacing_mark
     or (unicode.is_default_ignorable(c) and c != zero_width_space)
 }
@@ -106,7 +117,7 @@ fn punctuation(c: Char) -> Ending? {
 
 fn read_word(word: Word) -> List<Syllable> {
   letters = word.letters
-  nuclei = find_nuclei(letters)
+  nuclei = if word.is_negative { find_negative_nuclei(letters) } else { find_nuclei(letters) }
   var spellings = List<Spelling>(), from = 0
   for at, nucleus in nuclei {
     invariant spellings.size == at and 0 <= from
@@ -127,7 +138,7 @@ fn read_word(word: Word) -> List<Syllable> {
     from = to
   }
 
-  accent = accented_syllable(letters, spellings)
+  accent = if word.is_negative { some(0) } else { accented_syllable(letters, spellings) }
   List.filled_by(spellings.size, at => {
     spelling = spellings[at]
     is_last = at == spellings.size - 1
@@ -175,6 +186,17 @@ fn find_nuclei(word: Str) -> List<Nucleus> {
 
   if nuclei.is_empty() { nuclei.push(Nucleus { start: word.size, end: word.size }) }
   nuclei
+}
+
+// The second beat of "haven't" has a letter, and that of "didn't" is an empty one before the n.
+fn find_negative_nuclei(word: Str) -> List<Nucleus> {
+  claim result.size > 0 and are_in_order(result, word.size)
+
+  nuclei = find_nuclei(word)
+  first = nuclei[0]
+  if one_beat_negatives.any(negative => negative == word) { return [first] }
+  at = max(first.end, word.size - 2)
+  [first, nuclei.get(1) else Nucleus { start: at, end: at }]
 }
 
 fn has_plain_vowel(word: Str, at: Int) -> Bool { word.get(at) is some('a' | 'e' | 'i' | 'o' | 'u') }

@@ -34,7 +34,7 @@ test "vowels side by side" {
 }
 
 test "punctuation ends a clause, and an apostrophe doesn't end a word" {
-  expect scansion("Well, isn’t it? It's true!") == "WELL.ISNT it?its TRUE."
+  expect scansion("Well, isn’t it? It's true!") == "WELL.I-snt it?its TRUE."
 }
 
 test "a long dash and a Hindi full stop are pauses" {
@@ -68,7 +68,7 @@ test "a vowel sign doesn't break its word" {
 }
 
 test "pasted bold letters are words, an accent can be an apostrophe, and an emoji isn't said" {
-  (typed, heard) = each(("the 𝐛𝐚𝐤𝐞𝐫", "the BA-ker."), ("it isn´t", "it ISNT."), ("ℹ️ hat", "HAT."))
+  (typed, heard) = each(("the 𝐛𝐚𝐤𝐞𝐫", "the BA-ker."), ("it isn´t", "it I-snt."), ("ℹ️ hat", "HAT."))
   expect scansion(typed) == heard
 }
 

@@ -6,7 +6,7 @@ pub table Word | typed: Str  | heard: Str {
   the          | "the"       | "uh"
   baker        | "Baker"     | "EH er"
   bought       | "BOUGHT"    | "AW"
-  isnt         | "isn’t"     | "IH"
+  isnt         | "isn’t"     | "IH uh"
   piano        | "piano"     | "ih A oh"
   gondolier    | "gondolier" | "AW oh ee"
   nine         | "9"         | "AH"
