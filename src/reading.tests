@@ -174,3 +174,8 @@ test "a word that only looks like one in n't is read by the usual rules" {
   expect scansion("want parent didnt aunt's wa'nt couldn't've")
     == "WANT PA-rent DIDNT AUNTS WANT COULDNTVE."
 }
+
+test "hundred, ninety, million and forty have two beats, stressed on the first" {
+  expect ["hundred", "ninety", "million", "forty"].map(word => beats(word)).join(" ")
+    == "Xx Xx Xx Xx"
+}
