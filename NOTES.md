@@ -16,6 +16,7 @@ None.
 - The banks take turns for the first fifth of the canal, and then overlap. The left bank speaks first, and wins a dead heat. The loser finishes the retelling that it's in, which counts from the bang of its shutter.
 - Syllables come from rules of thumb for English spelling. Accents and typefaces, as in 𝐛𝐨𝐥𝐝, make no difference. Digits are read one at a time, and each letter of another script is one syllable. The libretto shows those letters as the nonsense that is sung.
 - A word that ends in n't has two beats, stressed on the first, except that ain't, aren't, can't, don't, shan't, weren't and won't have one. It needs its apostrophe, in any style.
+- Every word that a number can turn into has its true beats and stress. The teens are stressed as in counting: NINE-teen.
 - There's a pause at any script's commas, colons and full stops, even in "Mr." and "3.50", and at ! … and —. There's none at a hyphen, a short dash, a bracket or a line break.
 - A word is asked as a question if any of the marks after it is a question mark, as in "really?!". A Greek one that is typed as a semicolon only pauses. Symbols such as &, $, ½ and emoji aren't said.
 - An exaggerated syllable is sung on a steady note, and doesn't fall as speech does. A question's rise comes after any hold and trill.

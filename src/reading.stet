@@ -13,6 +13,16 @@ const weak_prefixes: List<Text> = ["a", "be", "con", "de", "dis", "ex", "for", "
 const suffixes_after_silent_e: List<Text> = ["", "ly", "ful", "less", "ment", "ness", "thing"]
 const one_beat_negatives: List<Text> = ["aint", "arent", "cant", "dont", "shant", "werent", "wont"]
 
+// The number words that the rules of thumb get wrong, each with its stressed syllable in capitals.
+const scansions = Map.of(
+  [
+    "e-LEV-en", "e-LEV-enth", "NINE-teen", "NINE-teenth", "FOR-ty", "NINE-ty", "HUN-dred",
+    "MIL-lion", "MIL-lionth", "TWEN-ti-eth", "THIR-ti-eth", "FOR-ti-eth", "FIF-ti-eth",
+    "SIX-ti-eth", "SEV-en-ti-eth", "EIGH-ti-eth", "NINE-ti-eth",
+  ],
+  scanned => (spell(scanned), copy scanned),
+)
+
 const digit_names: List<Text> = [
   "zero", "one", "two", "three", "four", "five", "six", "seven", "eight", "nine",
 ]
@@ -117,6 +127,8 @@ fn punctuation(c: Char) -> Ending? {
 
 fn read_word(word: Word) -> List<Syllable> {
   letters = word.letters
+  if scansions.get(letters) is some(scanned) { return read_scanned(scanned, word.ending) }
+
   nuclei = if word.is_negative { find_negative_nuclei(letters) } else { find_nuclei(letters) }
   var spellings = List<Spelling>(), from = 0
   for at, nucleus in nuclei {
@@ -145,17 +157,41 @@ fn read_word(word: Word) -> List<Syllable> {
 
     // Stress alternates outward from the accent, but doesn't fall again on a word's last syllable.
     is_stressed = accent is some(main) and (at == main or ((at - main) % 2 == 0 and not is_last))
-    (vowel, glide) = pronounce(spelling.vowels, letters[nuclei[at].end..], is_stressed)
-    Syllable {
-      spelling,
-      onset: onset(spelling.before),
-      vowel,
-      glide,
-      ends_in_hum: spelling.after.get(0) is some('m' | 'n'),
-      is_stressed,
-      ending: if is_last { word.ending } else { :nothing },
-    }
+    ending: Ending = if is_last { word.ending } else { :nothing }
+    read_syllable(spelling, letters[nuclei[at].end..], is_stressed, ending)
   })
+}
+
+// Each syllable sounds as it would by itself, so "LEV" is short and "NINE" is long.
+fn read_scanned(scanned: Str, word_ending: Ending) -> List<Syllable> {
+  parts = scanned.split('-').list()
+  List.filled_by(parts.size, at => {
+    letters = spell(parts[at])
+    nuclei = find_nuclei(letters)
+    Nucleus { start, end } = nuclei[nuclei.size - 1]  // The i of "-lion" only leads into the o.
+    spelling = Spelling {
+      before: letters[..start],
+      vowels: letters[start..end],
+      after: letters[end..],
+    }
+
+    ending: Ending = if at == parts.size - 1 { word_ending } else { :nothing }
+    read_syllable(spelling, spelling.after, is_stressed: parts[at] != letters, ending: ending)
+  })
+}
+
+// `rest` is the letters that follow its vowels.
+fn read_syllable(spelling: Spelling, rest: Str, is_stressed: Bool, ending: Ending) -> Syllable {
+  (vowel, glide) = pronounce(spelling.vowels, rest, is_stressed)
+  Syllable {
+    spelling,
+    onset: onset(spelling.before),
+    vowel,
+    glide,
+    ends_in_hum: spelling.after.get(0) is some('m' | 'n'),
+    is_stressed,
+    ending,
+  }
 }
 
 spec fn are_in_order(nuclei: [Nucleus], letters: Int) -> Bool {
