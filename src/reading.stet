@@ -1,6 +1,6 @@
 // Reads a sentence as syllables, by rules of thumb for English spelling.
-import text_search
 import unicode
+import ./alphabets { is_apostrophe, is_silent_in_word, is_spoken_letter, spell }
 import ./syllables { Ending, Onset, Spelling, Syllable, Vowel }
 
 const little_words: List<Text> = [
@@ -27,10 +27,6 @@ const digit_names: List<Text> = [
   "zero", "one", "two", "three", "four", "five", "six", "seven", "eight", "nine",
 ]
 
-// A letter of another script is read as one of these, so that any language has a rhythm.
-const stand_ins: List<Text> = ["ka", "mi", "to", "lu", "na", "bo", "di", "ha", "wo", "ra", "gu"]
-
-const zero_width_space = '\u{200b}'
 const question_marks = "?\u{37e}？﹖︖؟՞፧᥅꘏꛷‽⁇⁈⁉❓❔"
 
 // Every script's commas, colons and full stops, as pairs of a first and a last code point.
@@ -80,42 +76,10 @@ fn split_words(sentence: Str) -> List<Word> {
   words
 }
 
-// Returns a word as it's read, in plain a to z. Only words are folded, since that changes some
-// marks.
-fn spell(typed: Str) -> Text {
-  claim result.is_ascii()
-
-  var spelling = ""
-  for c in unicode.nfc(text_search.fold(unicode.nfkc(typed))).chars {
-    if c is 'a'..='z' {
-      spelling.push_char(c)
-    } else if is_spoken_letter(c) {
-      spelling.add(stand_ins[Int(c) % stand_ins.size])
-    }
-  }
-
-  spelling
-}
-
 // Returns the letters after the last apostrophe inside a word, or all of them if it has none.
 fn last_part(typed: Str) -> Text {
   parts = typed.char_list().split_where(is_apostrophe).map(part => spell(Text.from_chars(part)))
   parts.last_where(part => not part.is_empty()) else ""
-}
-
-// Unicode counts one emoji and a few blanks as letters.
-fn is_spoken_letter(c: Char) -> Bool {
-  unicode.is_letter(c) and c != 'ℹ' and not unicode.is_default_ignorable(c)
-}
-
-fn is_apostrophe(c: Char) -> Bool { text_search.fold("{c}") is "'" | "´" | "`" }
-
-// Apostrophes, the vowel signs of other scripts and invisible joiners add no syllable, and don't
-// end their word.
-fn is_silent_in_word(c: Char) -> Bool {
-  is_apostrophe(c)
-    or unicode.category(c) is :nonspacing_mark | :spacing_mark
-    or (unicode.is_default_ignorable(c) and c != zero_width_space)
 }
 
 fn punctuation(c: Char) -> Ending? {
