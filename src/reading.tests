@@ -204,3 +204,8 @@ test "every number word has its true beats and stress, and keeps its letters and
     }
   }
 }
+
+test "27 is twenty seven, and 1st is first" {
+  expect scansion("She owes 27 ducats") == "she OWES TWEN-ty SE-ven DU-cats."
+  expect scansion("1st") == "FIRST."
+}
