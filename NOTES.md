@@ -14,10 +14,14 @@ None.
 ## Other rules
 - A wordier rumor passes fewer houses, so that it still reaches the bridge in time. A short one passes nine on each bank.
 - The banks take turns for the first fifth of the canal, and then overlap. The left bank speaks first, and wins a dead heat. The loser finishes the retelling that it's in, which counts from the bang of its shutter.
-- Syllables come from rules of thumb for English spelling. Accents and typefaces, as in 𝐛𝐨𝐥𝐝, make no difference. Digits are read one at a time, and each letter of another script is one syllable. The libretto shows those letters as the nonsense that is sung.
+- Syllables come from rules of thumb for English spelling. Accents and typefaces, as in 𝐛𝐨𝐥𝐝, make no difference. Each letter of another script is one syllable. The libretto shows those letters as the nonsense that is sung.
 - A word that ends in n't has two beats, stressed on the first, except that ain't, aren't, can't, don't, shan't, weren't and won't have one. It needs its apostrophe, in any style.
+- A number up to 999,999,999 is said in words, with no "and". One that starts with a zero, or is larger, is read digit by digit. Any script's digits count.
+- Commas that group a number in threes are part of it, for as far from its start as they do so. "1,000,20" is "one thousand, twenty".
+- A full stop between two digits is "point", and the digits after it are read singly.
+- Any of st, nd, rd and th straight after a number, with no further letter, makes its last word an ordinal. So "2st" is "second", and "007th" is "zero zero seventh".
 - Every word that a number can turn into has its true beats and stress. The teens are stressed as in counting: NINE-teen.
-- There's a pause at any script's commas, colons and full stops, even in "Mr." and "3.50", and at ! … and —. There's none at a hyphen, a short dash, a bracket or a line break.
+- There's a pause at any script's commas, colons and full stops, even in "Mr.", unless they're part of a number, and at ! … and —. There's none at a hyphen, a short dash, a bracket or a line break.
 - A word is asked as a question if any of the marks after it is a question mark, as in "really?!". A Greek one that is typed as a semicolon only pauses. Symbols such as &, $, ½ and emoji aren't said.
 - An exaggerated syllable is sung on a steady note, and doesn't fall as speech does. A question's rise comes after any hold and trill.
 - The seed is 0 unless it's given, and the rumor's text is mixed into it. The last speaker is the baker, whoever the rumor is about.

@@ -24,6 +24,8 @@ pub fn spell(typed: Str) -> Text {
   spelling
 }
 
+pub fn is_part_of_word(c: Char) -> Bool { is_spoken_letter(c) or is_silent_in_word(c) }
+
 // Unicode counts one emoji and a few blanks as letters.
 pub fn is_spoken_letter(c: Char) -> Bool {
   unicode.is_letter(c) and c != 'ℹ' and not unicode.is_default_ignorable(c)

@@ -60,6 +60,55 @@ test "digits are read singly after a zero or a point, and past nine of them" (dr
   expect heard("1234567890{digits}") == "one two three four five six seven eight nine zero{singly}"
 }
 
+test "a comma is part of a number only where it groups it in threes" {
+  expect write("999,999,999") == write("999999999")
+  expect write("1,000, 200,") == "one thousand, two hundred,"
+  expect write("1,00 1,0000") == "one,zero zero one,zero zero zero zero"
+  expect write("1000,200") == "one thousand,two hundred"
+  expect write("1,000,20,000") == "one thousand,twenty thousand"
+  expect write("01,002") == "zero one zero zero two"
+  expect write("0.1,200") == "zero point one,two hundred"
+}
+
+test "a full stop is a point only between two digits" {
+  expect write("1,000.05") == "one thousand point zero five"
+  expect write("1.20.30") == "one point two zero point three zero"
+  expect write(".5 3. 4..5 1st.2") == ".five three. four..five first.two"
+}
+
+test "each word that can end a number has its ordinal, whichever ending is typed" {
+  typed =
+    "0 1 2 3 4 5 6 7 8 9 10 11 12 13 14 15 16 17 18 19 20 30 40 50 60 70 80 90 100 1000 1000000 "
+  words = """
+    zeroth first second third fourth fifth sixth seventh eighth ninth tenth eleventh twelfth
+    thirteenth fourteenth fifteenth sixteenth seventeenth eighteenth nineteenth twentieth thirtieth
+    fortieth fiftieth sixtieth seventieth eightieth ninetieth one hundredth one thousandth
+    one millionth
+    """
+  ending = each("st", "nd", "rd", "th", "ST", "Nd", "rD", "ᵗʰ")
+  expect write(typed.replace(" ", "{ending} ")).trim() == words.replace("\n", " ")
+}
+
+test "an ordinal's ending comes straight after it, and has no further letter" {
+  expect write("1 st 1-st 1sts 5thé") == "one st one-st one sts five thé"
+  expect write("21st's 1st2nd") == "twenty first's first second"
+  expect write("1,001st 007th 2.5th") == "one thousand first zero zero seventh two point fifth"
+}
+
+test "a space goes in just where two words would run together" {
+  expect write("B2B (2) -2- '2' 2's 90s") == "B two B (two) -two- 'two' two's ninety s"
+  expect heard("5'10\" l'8 cafe\u{301}2\u{ad}go") == "five ten l eight cafe two go"
+}
+
+test "digits of any script or typeface are numbers" {
+  expect write(each("٢٧", "२७", "２７", "𝟐𝟕")) == "twenty seven"
+}
+
+test "a rumor with nothing to write out stays just as it was typed" (drawn: Text) {
+  rumor = Text.from_chars(drawn.char_list().filter(c => not unicode.is_digit(c)))
+  expect write(rumor) == rumor
+}
+
 // Each is typed as `typed`, and has to come out as if `words` had been.
 table Piece | typed: Str      | words: Str {
   small     | "27"            | "twenty seven"

@@ -1,6 +1,7 @@
 // Reads a sentence as syllables, by rules of thumb for English spelling.
 import unicode
-import ./alphabets { is_apostrophe, is_silent_in_word, is_spoken_letter, spell }
+import ./alphabets { is_apostrophe, is_part_of_word, spell }
+import ./longhand
 import ./syllables { Ending, Onset, Spelling, Syllable, Vowel }
 
 const little_words: List<Text> = [
@@ -23,10 +24,6 @@ const scansions = Map.of(
   scanned => (spell(scanned), copy scanned),
 )
 
-const digit_names: List<Text> = [
-  "zero", "one", "two", "three", "four", "five", "six", "seven", "eight", "nine",
-]
-
 const question_marks = "?\u{37e}？﹖︖؟՞፧᥅꘏꛷‽⁇⁈⁉❓❔"
 
 // Every script's commas, colons and full stops, as pairs of a first and a last code point.
@@ -43,7 +40,7 @@ type Nucleus { start: Int, end: Int }
 pub fn read(sentence: Str) -> List<Syllable> {
   claim never panics
 
-  var words = split_words(sentence)
+  var words = split_words(longhand.write(sentence))
   if edit words.last() is some(last) {
     if last.ending is :word { last.ending = :clause }
   }
@@ -54,7 +51,7 @@ pub fn read(sentence: Str) -> List<Syllable> {
 fn split_words(sentence: Str) -> List<Word> {
   var words = List<Word>(), typed = ""
   for c in "{sentence} ".chars {
-    if is_spoken_letter(c) or is_silent_in_word(c) {
+    if is_part_of_word(c) {
       typed.push_char(c)
       continue
     }
@@ -63,9 +60,6 @@ fn split_words(sentence: Str) -> List<Word> {
     is_negative = letters.ends_with("nt") and last_part(typed) == "t"
     if not letters.is_empty() { words.push(Word { letters, is_negative, ending: :word }) }
     typed.clear()
-    if unicode.digit_value(c) is some(digit) {
-      words.push(Word { letters: digit_names[digit], ending: :word })
-    }
 
     // A question stays one whatever marks follow it, as in "really?!".
     if punctuation(c) is some(ending) and edit words.last() is some(last) {

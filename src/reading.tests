@@ -104,7 +104,7 @@ test "no picture or invisible character is said" {
 }
 
 test "digits, accents, other scripts and words with no vowel all have a rhythm" {
-  expect scansion("27 cats") == "TWO SE-ven CATS."
+  expect scansion("27 cats") == "TWEN-ty SE-ven CATS."
   expect scansion("Niccolò") == "nic-CO-lo."
   expect scansion("hmm") == "HMM."
   expect read("新しい帽子").size == 5

@@ -4,6 +4,7 @@ import random
 import ./banks { Retelling, Side }
 import ./cast { Cast, Neighbor }
 import ./gist
+import ./longhand
 import ./races { Race }
 import ./reading
 import ./syllables { Syllable }
@@ -28,8 +29,9 @@ pub fn plan(rumor: Str, seed: Int) -> Story? uses nothing {
   sentence = reading.read(rumor)
   if sentence.is_empty() { return none }
 
-  // The rumor is part of the seed, so that each gets a cast of its own.
-  var rng = random.new(fnv.hash_64("{seed} {rumor}"))
+  // The rumor is part of the seed, so that each gets a cast of its own. It goes in as longhand,
+  // so that "27" gets the same one as "twenty seven".
+  var rng = random.new(fnv.hash_64("{seed} {longhand.write(rumor)}"))
   phrase = gist.of(sentence)
   race = races.run(phrase, edit rng)
   Story { sentence, phrase, cast: cast.draw(edit rng), race, seed: rng.next() }
