@@ -209,3 +209,7 @@ test "27 is twenty seven, and 1st is first" {
   expect scansion("She owes 27 ducats") == "she OWES TWEN-ty SE-ven DU-cats."
   expect scansion("1st") == "FIRST."
 }
+
+test "titles and & are said, with no pause" {
+  expect scansion("Mr. Rossi & Dr. Bell") == "MIS-ter ROS-si and DOC-tor BELL."
+}
