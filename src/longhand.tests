@@ -104,6 +104,29 @@ test "digits of any script or typeface are numbers" {
   expect write(each("٢٧", "२७", "２７", "𝟐𝟕")) == "twenty seven"
 }
 
+test "each title is said in any case or typeface, and its full stop isn't a pause" {
+  (title, word) = each(("mr", "mister"), ("mrs", "missus"), ("ms", "miz"), ("dr", "doctor"))
+  var typed = ""
+  for c in title.chars {
+    typed.push_char(
+      Char.of(u32(Int(each('a', 'A', '𝐚')) + Int(c) - Int('a'))) else panic("no letter")
+    )
+  }
+
+  expect heard("see {typed} Bell, '{typed}. Zen' ({typed}.Po)")
+    == "see {word} bell, {word} zen {word} po"
+  expect heard("{typed} . no {typed}.. no {typed}, no") == "{word}, no {word}, no {word}, no"
+}
+
+test "only a whole word is a title" {
+  expect heard("Drs. HMS. drum rooms. Mr's M's Dr's d'Mr dr\u{ad}y e\u{301}ms")
+    == "drs, hms, drum rooms, mrs ms drs dmr dry ems"
+}
+
+test "& is the only symbol that is said" {
+  expect heard("R&D && #$%*+/<=>@^_|~§€©½ co") == "r and d and and co"
+}
+
 test "a rumor with nothing to write out stays just as it was typed" (drawn: Text) {
   rumor = Text.from_chars(drawn.char_list().filter(c => not unicode.is_digit(c)))
   expect write(rumor) == rumor
@@ -123,6 +146,12 @@ table Piece | typed: Str      | words: Str {
   shouted   | "90TH"          | "ninetieth"
   truck     | "4x4"           | "four x four"
   weight    | "11Stone"       | "eleven Stone"
+  mister    | "Mr. Rossi"     | "mister Rossi"
+  missus    | "MRS"           | "missus"
+  miz       | "ms.Zen"        | "miz Zen"
+  doctor    | "Dr."           | "doctor"
+  ampersand | "&"             | "and"
+  crowded   | "Mr&Mrs.2nd&Co" | "mister and missus second and Co"
   name      | "Niccolò"       | "Niccolò"
   negative  | "didn’t"        | "didn’t"
 }
