@@ -10,6 +10,8 @@ None.
 4. The race is over within a minute, and the cackle goes to the bank that reached the bridge first.
 5. The baker has the last word, alone and small, and says just what I typed, with nothing exaggerated.
 6. The file is a whole stereo WAV that never clips, and the same rumor and seed make the same file.
+7. Typing a number, a title or "&" gives the very same sound and libretto as typing its words in its place, in lower case, with a space wherever two words would touch.
+8. Any rumor that a WAV can hold can be raced, and the baker says all of it.
 
 ## Other rules
 - A wordier rumor passes fewer houses, so that it still reaches the bridge in time. A short one passes nine on each bank.
@@ -21,7 +23,9 @@ None.
 - A full stop between two digits is "point", and the digits after it are read singly.
 - Any of st, nd, rd and th straight after a number, with no further letter, makes its last word an ordinal. So "2st" is "second", and "007th" is "zero zero seventh".
 - Every word that a number can turn into has its true beats and stress. The teens are stressed as in counting: NINE-teen.
-- There's a pause at any script's commas, colons and full stops, even in "Mr.", unless they're part of a number, and at ! … and —. There's none at a hyphen, a short dash, a bracket or a line break.
-- A word is asked as a question if any of the marks after it is a question mark, as in "really?!". A Greek one that is typed as a semicolon only pauses. Symbols such as &, $, ½ and emoji aren't said.
+- The whole words Mr, Mrs, Ms and Dr, in any case, are "mister", "missus", "miz" and "doctor". One full stop straight after is part of the title. "&" is "and".
+- Only the plain "&", "," and "." count in these rules, and not their wide forms or another script's.
+- There's a pause at any script's commas, colons and full stops, unless they're part of a number or a title, and at ! … and —. There's none at a hyphen, a short dash, a bracket or a line break.
+- A word is asked as a question if any of the marks after it is a question mark, as in "really?!". A Greek one that is typed as a semicolon only pauses. Symbols such as $, ½ and emoji aren't said.
 - An exaggerated syllable is sung on a steady note, and doesn't fall as speech does. A question's rise comes after any hold and trill.
-- The seed is 0 unless it's given, and the rumor's text is mixed into it. The last speaker is the baker, whoever the rumor is about.
+- The seed is 0 unless it's given, and the rumor's text is mixed into it, with its numbers, titles and "&" written out. The last speaker is the baker, whoever the rumor is about.

@@ -1,4 +1,4 @@
-// Writes a rumor out as if its numbers had been typed as words.
+// Writes a rumor out as if its numbers, titles and ampersands had been typed as words.
 import unicode
 import ./alphabets { is_apostrophe, is_part_of_word, is_silent_in_word, is_spoken_letter }
 import ./numbers
@@ -11,7 +11,7 @@ pub fn write(rumor: Str) -> Text {
   chars = rumor.char_list()
   var written = "", rest = chars[..], is_in_word = false
   while rest.first() is some(c) {
-    expansion = expand_number(rest) else {
+    expansion = expand(rest, is_in_word) else {
       written.push_char(c)
       if not is_silent_in_word(c) { is_in_word = is_spoken_letter(c) }
       rest = rest[1..]
@@ -27,6 +27,34 @@ pub fn write(rumor: Str) -> Text {
   }
 
   written
+}
+
+fn expand(text: [Char], is_in_word: Bool) -> Expansion? {
+  match text {
+    ['&', ..] => Expansion { words: "and", rest: text[1..] }
+    [first, ..] if is_spoken_letter(first) and not is_in_word => expand_title(text)
+    else => expand_number(text)
+  }
+}
+
+table title(letters: Str) -> Text? {
+  "mr"  => "mister"
+  "mrs" => "missus"
+  "ms"  => "miz"
+  "dr"  => "doctor"
+  else  => none
+}
+
+fn expand_title(text: [Char]) -> Expansion? {
+  (letters, rest) = cut_letters(text)
+  words = try title(letters)
+
+  // It has to be the whole word, and an apostrophe doesn't end one.
+  if rest.first_where(c => not is_silent_in_word(c)) is some(next) and is_spoken_letter(next) {
+    return none
+  }
+
+  Expansion { words, rest: if rest is ['.', ..] { rest[1..] } else { rest } }
 }
 
 fn expand_number(text: [Char]) -> Expansion? {

@@ -123,13 +123,34 @@ test "only a whole word is a title" {
     == "drs, hms, drum rooms, mrs ms drs dmr dry ems"
 }
 
+test "an invisible mark before a title isn't part of it" {
+  expect write("❤\u{fe0f}Mr. Rossi") == "❤\u{fe0f}mister Rossi"
+}
+
 test "& is the only symbol that is said" {
   expect heard("R&D && #$%*+/<=>@^_|~§€©½ co") == "r and d and and co"
 }
 
 test "a rumor with nothing to write out stays just as it was typed" (drawn: Text) {
-  rumor = Text.from_chars(drawn.char_list().filter(c => not unicode.is_digit(c)))
+  // Every title has an m or a d in it.
+  rumor = Text.from_chars(drawn.char_list().filter(c => {
+    not unicode.is_digit(c) and c != '&' and alphabets.spell("{c}") is not "m" | "d"
+  }))
+
   expect write(rumor) == rumor
+  expect write("{rumor} Madam Drum didn’t") == "{rumor} Madam Drum didn’t"
+}
+
+// Otherwise the words would get another seed when they were typed themselves.
+test "what has been written out stays as it is, however crowded it was" {
+  bits: List<Text> = ["", "1", "000", ",", ".", "st", "Mr", "s", "&", "'", " ", "\u{301}"]
+  pairs = bits.flat_map(first => bits.map(second => first + second))
+  for start in pairs {
+    for end in pairs {
+      written = write(start + end)
+      expect write(written) == written
+    }
+  }
 }
 
 // Each is typed as `typed`, and has to come out as if `words` had been.
