@@ -25,7 +25,7 @@ test "a file that can't be saved is reported" with scenarios {
 
 test "a rumor with no words is refused" with scenarios {
   with_tool(() => {
-    result = run_command(each("", "?!"))
+    result = run_command(each("", "?!", "$ ½ ?!"))
     expect result.exit_code == 2
     expect result.stderr.contains("at least one word")
   })

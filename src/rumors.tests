@@ -10,6 +10,9 @@ pub table Word | typed: Str  | heard: Str {
   piano        | "piano"     | "ih A oh"
   gondolier    | "gondolier" | "AW oh ee"
   nine         | "9"         | "AH"
+  ordinal      | "111th"     | "OH UH uh uh EH uh"
+  mister       | "Mr"        | "IH er"
+  ampersand    | "&"         | "uh"
   hmm          | "hmm"       | "UH"
 }
 

@@ -24,6 +24,17 @@ ln -s /dev/stdout linked.wav
 cmp gossip.wav piped.wav
 cmp libretto piped-libretto
 
+# Numbers, titles and & make the very same file and libretto as their words do.
+"$PROGRAM" 'Mr. Rossi&Dr Bell owe 1,027.50 on the 21st' -o short.wav > short-libretto
+"$PROGRAM" 'mister Rossi and doctor Bell owe one thousand twenty seven point five zero' \
+  'on the twenty first' > libretto
+cmp gossip.wav short.wav
+cmp libretto short-libretto
+
+# A number far too large for any integer is still raced, and the baker says every digit.
+"$PROGRAM" "$(yes 9 | head -n 500 | tr -d '\n')" > libretto
+test "$(tail -n 1 libretto | grep -o nine | wc -l)" -eq 500
+
 # A quarter of an hour's story still reaches the bridge within the minute.
 "$PROGRAM" $(yes 'the baker bought a new hat,' | head -n 600) -o long.wav > libretto
 grep -Eq '^ *(0:[0-9]+) .* cackles' libretto
