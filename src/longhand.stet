@@ -8,6 +8,8 @@ type Expansion { words: Text, rest: [Char] }
 
 // All else stays exactly as it was typed, because the result is part of the seed.
 pub fn write(rumor: Str) -> Text {
+  claim never panics
+
   chars = rumor.char_list()
   var written = "", rest = chars[..], is_in_word = false
   while rest.first() is some(c) {
