@@ -26,6 +26,9 @@ pub data Turn { side: Side, house: Size, neighbor: Neighbor, retelling: Retellin
 
 // Returns none if the rumor has no words.
 pub fn plan(rumor: Str, seed: Int) -> Story? uses nothing {
+  claim (result is none) == reading.read(rumor).is_empty()
+  claim if result is some(story) { story.sentence == reading.read(rumor) }
+
   sentence = reading.read(rumor)
   if sentence.is_empty() { return none }
 
@@ -35,6 +38,13 @@ pub fn plan(rumor: Str, seed: Int) -> Story? uses nothing {
   phrase = gist.of(sentence)
   race = races.run(phrase, edit rng)
   Story { sentence, phrase, cast: cast.draw(edit rng), race, seed: rng.next() }
+}
+
+// Nothing of how a rumor was typed reaches the story, except through its longhand.
+pub proof fn same_longhand_same_story(typed: Str, words: Str, seed: Int) {
+  require longhand.write(typed) == longhand.write(words)
+
+  claim plan(typed, seed) == plan(words, seed)
 }
 
 // Both banks' turns, in the order that they start.
