@@ -27,5 +27,6 @@ None.
 - Only the plain "&", "," and "." count in these rules, and not their wide forms or another script's.
 - There's a pause at any script's commas, colons and full stops, unless they're part of a number or a title, and at ! … and —. There's none at a hyphen, a short dash, a bracket or a line break.
 - A word is asked as a question if any of the marks after it is a question mark, as in "really?!". A Greek one that is typed as a semicolon only pauses. Symbols such as $, ½ and emoji aren't said.
+- Other things being equal, a gossip picks an open vowel, as in "hat", more often than a closed one, as in "hid".
 - An exaggerated syllable is sung on a steady note, and doesn't fall as speech does. A question's rise comes after any hold and trill.
 - The seed is 0 unless it's given, and the rumor's text is mixed into it, with its numbers, titles and "&" written out. The last speaker is the baker, whoever the rumor is about.

@@ -23,16 +23,46 @@ trill. If the sound goes to standard output, as with `-o -`, the libretto goes t
     0:53  left   the admiral              cackles  (first to the bridge)
     0:58         the baker, very small             the baker bought a new hat
 
-If a sentence takes over five seconds to say, the neighbors race only its juiciest stretch, and the
-baker says all of it. The exit code is 2 for a rumor with no words or more than a WAV can hold (about
-12 hours), and 1 if the file can't be saved.
+If a sentence takes over five seconds to say, the neighbors race only its juiciest stretch, cut
+between words wherever it can be, and the baker says all of it. The exit code is 2 for a rumor with no
+words or more than a WAV can hold (about 12 hours), and 1 if the file can't be saved.
+
+## Numbers, titles and &
+These make the very same sound and libretto as typing their words would.
+
+| Typed | Said |
+|-|-|
+| 105 and 12,000, up to 999,999,999 | one hundred five, twelve thousand |
+| 007, or anything larger than that | digit by digit: zero zero seven |
+| 21st | twenty first |
+| 3.50 | three point five zero |
+| Mr. Mrs. Ms. Dr., in any case, with or without the stop | mister, missus, miz, doctor |
+| & | and |
+
+There's no dictionary, so there are limits:
+- Years get no special reading. 1984 is "one thousand nine hundred eighty four", and the 90s are
+  "ninety s". Nor do times, fractions, prices or minus signs: 10:30 is "ten, thirty", and 1/2 is "one
+  two". Other symbols, such as $, % and ½, aren't said.
+- A point needs a digit on both sides, so .5 is a pause and "five". A comma that doesn't group in
+  threes is a pause, so 3,50 is "three, fifty".
+- "Dr." at the end of a sentence loses its pause, as the other titles do, and runs on into the next.
+  Type a second full stop to keep it. It's "doctor" even in "Elm Dr.", and "MS" is always "miz".
+- Other abbreviations, such as "St.", "Prof." and "Drs.", are read as they're spelled, with a pause.
+  "Dr's" isn't a title either.
+- "Didn't" has two beats and "aren't" has one, but only with the apostrophe, and only if n't ends the
+  word. "Didnt" and "couldn't've" go by rules of thumb for English spelling, like all other words.
+  Those get some wrong, such as "café", "hundreds" and "ninety's".
 
 ## What's proved
 These hold for every sentence and seed. All but the last are about the plan of the race. That the
 text is read as the right syllables, that the juiciest are picked, and that the sound follows the
 plan are only tested.
-- Any sentence with a syllable in it can be raced. Reading it, cutting it down and planning the race
-  can't panic, and the canal has two to nine houses a side.
+- Two rumors that are the same once their numbers, titles and & are written out get the same plan,
+  down to the cast and the seed of the sound. That they're written out as the right words is only
+  tested.
+- Any sentence with a syllable in it can be raced, and the baker is given every syllable that was
+  read. Writing it out, reading it, cutting it down and planning the race can't panic, and the canal
+  has two to nine houses a side.
 - A sentence of up to five seconds is raced whole. Of a longer one, the neighbors race an unbroken
   stretch of at least 2.5 seconds.
 - Both banks start from the same plain mutter. Each retelling is the one before it on its bank, with
@@ -70,8 +100,18 @@ whatever is over 70% of it.
 - A bank has one voice at a time, voices that overlap differ in timbre, and the winner is the one who
   cackles. Even the longest phrase passes five houses.
 - The baker says the vowels, stresses, pauses and questions that were typed. Those rumors are made
-  from nine words and eleven kinds of gap, and other spellings have only examples.
+  from twelve words and eleven kinds of gap.
+- Numbers, titles and & make the same plan as their words, typed by hand. Those rumors are made from
+  twenty pieces and eight kinds of gap. The saved files are compared for one rumor.
+- A long story is cut inside a word no more often than in any other stretch that could be raced.
+- Other things being equal, a gossip picks each open vowel more often than each closed one.
 - The baker comes last, alone, small and unexaggerated. That's on many seeds of one rumor.
+
+**Only tested, in how text is read:**
+- Every number under a thousand, and generated ones above, are said as in counting.
+- Every word that a number can turn into has its true beats and stress, and so do English's words in
+  n't. Other spellings have only examples.
+- Generated text with no number, title or & stays as it was typed, and so keeps its cast and race.
 
 **Only tested, by measuring samples:**
 - Every timbre sings in tune across both registers, and any two differ in spectrum, roughness or
@@ -84,7 +124,8 @@ whatever is over 70% of it.
 No test can say whether the voices sound like people, or whether a person can tell them all apart.
 
 ## Where things are
-In src/, `reading` and `gist` find the syllables. `tellings`, `banks`, `races` and `cast` decide the
-story, and `stories` holds it. `score` turns it into cues with `delivery` and `reactions`. `voice` and
-`props` make the sounds, `canal` and `echo` mix them, and `wav` writes them. For the tests,
-rumors.tests draws rumors and ears.tests measures sound.
+In src/, `longhand` writes out titles, & and `numbers`, and `alphabets` says what a letter is.
+`reading` and `gist` find the syllables. `tellings`, `banks`, `races` and `cast` decide the story, and
+`stories` holds it. `score` turns it into cues with `delivery` and `reactions`. `voice` and `props`
+make the sounds, `canal` and `echo` mix them, and `wav` writes them. For the tests, rumors.tests draws
+rumors and ears.tests measures sound.
