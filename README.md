@@ -51,7 +51,7 @@ There's no dictionary, so there are limits:
   "Dr's" isn't a title either.
 - "Didn't" has two beats and "aren't" has one, but only with the apostrophe, and only if n't ends the
   word. "Didnt" and "couldn't've" go by rules of thumb for English spelling, like all other words.
-  Those get some wrong, such as "café", "hundreds" and "ninety's".
+  Those get some wrong, such as "café" and "ninety's".
 
 ## What's proved
 These hold for every sentence and seed. All but the last are about the plan of the race. That the
