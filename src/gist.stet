@@ -30,6 +30,8 @@ pub fn of(sentence: [Syllable]) -> List<Syllable> {
   spec var best_from = 0
   for from in 0..sentence.size {
     invariant plain_length_ms(best) <= max_ms
+
+    // The best so far is a real stretch of the sentence, which makes the result an excerpt.
     invariant 0 <= best_from <= sentence.size - best.size
       and best == sentence[best_from..best_from + best.size]
     invariant if best.size > 0 { plain_length_ms(best) >= max_ms / 2 }
