@@ -9,14 +9,19 @@ None.
 3. I can tell the voices apart: one bank in each ear, one speaker at a time on a bank, and no throat used twice.
 4. The race is over within a minute, and the cackle goes to the bank that reached the bridge first.
 5. The baker has the last word, alone and small, and says just what I typed, with nothing exaggerated.
-6. The file is a whole stereo WAV that never clips, and the same rumor and seed make the same file.
+6. The file is a whole stereo WAV that never clips, and the same rumor, seed and corrections make the same file.
 7. Typing a number, a title or "&" gives the very same sound and libretto as typing its words in its place, in lower case, with a space wherever two words would touch.
 8. Any rumor that a WAV can hold can be raced, and the baker says all of it.
+9. The line that `--beats` prints, given back as the only correction, makes the very same file and libretto as the corrections that printed it.
+10. Everyone says each word with just the beats and stress that `--beats` shows.
+11. With no corrections, every rumor makes the same file as it did before there were any. An entry with just the beats and stress that a word gets uncorrected changes nothing, vowels included.
+12. For one rumor and seed, corrections never change who lives in which house.
+13. A refusal prints nothing on standard output, and leaves any old WAV alone. `--beats` writes no file.
 
 ## Other rules
 - A wordier rumor passes fewer houses, so that it still reaches the bridge in time. A short one passes nine on each bank.
 - The banks take turns for the first fifth of the canal, and then overlap. The left bank speaks first, and wins a dead heat. The loser finishes the retelling that it's in, which counts from the bang of its shutter.
-- Syllables come from rules of thumb for English spelling. Accents and typefaces, as in 𝐛𝐨𝐥𝐝, make no difference. Each letter of another script is one syllable. The libretto shows those letters as the nonsense that is sung.
+- Unless a word is corrected, its syllables come from rules of thumb for English spelling. Accents and typefaces, as in 𝐛𝐨𝐥𝐝, make no difference. Each letter of another script is one syllable. The libretto shows those letters as the nonsense that is sung.
 - A word that ends in n't has two beats, stressed on the first, except that ain't, aren't, can't, don't, shan't, weren't and won't have one. It needs its apostrophe, in any style.
 - A number up to 999,999,999 is said in words, with no "and". One that starts with a zero, or is larger, is read digit by digit. Any script's digits count.
 - Commas that group a number in threes are part of it, for as far from its start as they do so. "1,000,20" is "one thousand, twenty".
@@ -30,3 +35,11 @@ None.
 - Other things being equal, a gossip picks an open vowel, as in "hat", more often than a closed one, as in "hid".
 - An exaggerated syllable is sung on a steady note, and doesn't fall as speech does. A question's rise comes after any hold and trill.
 - The seed is 0 unless it's given, and the rumor's text is mixed into it, with its numbers, titles and "&" written out. The last speaker is the baker, whoever the rumor is about.
+- The vowel signs of scripts such as Hindi and Thai aren't accents, so राम and रोम are different words to an entry. The optional vowel points of Hebrew and Arabic are accents.
+- A word in n't with no vowel, such as "dn't", has no letters on its second beat in the libretto. `--beats` shows it as `D-nt`, so that it can be given back.
+- A beat may be typed in any typeface, or with letters that are read as a to z, such as ß and æ.
+- An entry's own word isn't written out: `Dr=DOC` doesn't match the title, and `40=FOR-ty` is malformed.
+- In `--say`, any white space parts two entries. The plain "," and "?" are dropped wherever they are, and don't part them. In a phrasebook they're malformed.
+- A phrasebook may have a byte-order mark and CR LF line ends. One that isn't UTF-8 can't be read.
+- Only the first fault is reported, in this order: no words, a malformed entry in `--say`, the phrasebook, an entry with no occurrence left.
+- `--beats` shows a rumor even if it's too long for a WAV.
