@@ -24,6 +24,25 @@ pub fn spell(typed: Str) -> Text {
   spelling
 }
 
+// Returns what a word goes by in an entry: its own letters in lower case, without accents or
+// apostrophes. Its spelling won't do, since many letters share each stand-in.
+pub fn key(typed: Str) -> Text {
+  var kept = List<Char>()
+  for c in unicode.nfc(text_search.fold(unicode.lower(unicode.nfkc(typed)))).chars {
+    if is_spoken_letter(c) or (kept.last() is some(last) and is_sign_on(last, c)) { kept.push(c) }
+  }
+
+  // Going through capitals brings back a Greek word's final ς, which folding made a σ.
+  unicode.nfc(unicode.lower(unicode.upper(Text.from_chars(kept))))
+}
+
+// A script's own marks, such as Hindi's vowel signs, tell its words apart. Accents have no script.
+fn is_sign_on(letter: Char, c: Char) -> Bool {
+  unicode.category(c) is :nonspacing_mark | :spacing_mark
+    and unicode.script(c) == unicode.script(letter)
+    and not unicode.is_default_ignorable(c)
+}
+
 pub fn is_part_of_word(c: Char) -> Bool { is_spoken_letter(c) or is_silent_in_word(c) }
 
 // Unicode counts one emoji and a few blanks as letters.

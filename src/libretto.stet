@@ -1,7 +1,9 @@
 // The story in print, to follow along with.
 import unicode
+import ./entries
+import ./reading { Word }
 import ./stories { Story, Turn }
-import ./syllables { Spelling, Syllable }
+import ./syllables { Ending, Spelling, Syllable }
 import ./tellings { Flourish, Telling }
 
 type Line { ms: Int, cells: List<Text> }
@@ -25,6 +27,11 @@ pub fn write(story: Story) -> Text {
   unicode.format_table(rows, [:right, :left, :left, :left, :left])
 }
 
+// The baker's line, with each word written as an entry.
+pub fn write_beats(words: [Word]) -> Text {
+  end_line(words.map(word => entries.write(word.key(), word.beats()) + gap(word.ending)).join(""))
+}
+
 fn line_for(phrase: [Syllable], turn: Turn) -> Line {
   telling = turn.retelling.telling
   twist = telling.twist else panic("a retelling has a twist")
@@ -43,16 +50,20 @@ fn spell(phrase: [Syllable], telling: Telling) -> Text {
   var line = ""
   for at, syllable in phrase {
     line.add(embellish(syllable.spelling, telling.flourishes[at]))
-    line.add(match syllable.ending {
-      :nothing => ""
-      :word => " "
-      :clause => ", "
-      :question => "? "
-    })
+    line.add(gap(syllable.ending))
   }
 
-  line.trim().trim_suffix(",")
+  end_line(line)
 }
+
+table gap(ending: Ending) -> Str {
+  :nothing  => ""
+  :word     => " "
+  :clause   => ", "
+  :question => "? "
+}
+
+fn end_line(line: Str) -> Text { line.trim().trim_suffix(",") }
 
 // Each level adds one mark: ^ for higher, another letter for longer and ~ for a trill.
 fn embellish(spelling: Spelling, flourish: Flourish) -> Text {

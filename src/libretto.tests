@@ -1,4 +1,4 @@
-import ./reading
+import ./rumors { Rumor }
 
 test "each kind of exaggeration has its own mark" {
   var telling = tellings.truth(7)
@@ -31,4 +31,19 @@ test "the owner's rumors have the owner's librettos" {
     (rumor, some(expected)) = paragraph.cut('\n') else panic("no libretto")
     expect write(stories.plan(rumor, 0) else panic("no story")).trim_end() == expected.trim_end()
   }
+}
+
+fn beats_line(rumor: Str) -> Text { write_beats(reading.find_words(rumor)) }
+
+test "beats are shown for the words that are said, with their pauses and questions" {
+  expect beats_line("Mr. Rossi & 𝐍𝐢𝐜𝐜𝐨𝐥ò?! He's 40.") == "MIS-ter ROS-si and nic-CO-lo? HES FOR-ty"
+}
+
+test "both beats of a word in n't have letters, even if it has no vowel" {
+  expect beats_line("do n't cdn't") == "DO N-t CD-nt"
+}
+
+test "the line of beats is the baker's, but for its hyphens and capitals" (rumor: Rumor) {
+  story = stories.plan(rumor.typed(), 0) else panic("no story")
+  expect beats_line(rumor.typed()).lower_ascii().replace("-", "") == plain(story.sentence)
 }

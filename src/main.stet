@@ -1,8 +1,9 @@
-// gossip RUMOR... [-o FILE] [--seed N]
+// gossip RUMOR... [-o FILE] [--seed N] [--beats]
 import cli
 import io
 import ./canal
 import ./libretto
+import ./reading
 import ./score
 import ./sound { samples_per_ms }
 import ./stories { Story }
@@ -14,6 +15,7 @@ data Options {
   words: List<Text>,     // a harmless sentence, such as "the baker bought a new hat"
   out: cli.FileOrDash?,  // where to save the sound, if not in gossip.wav
   seed: Int = 0,         // another number gives another cast and another race
+  beats: Bool,           // only print each word's beats, with the stressed ones in capitals
 }
 
 Options is cli.Cli { words as "RUMOR", out as "-o --out FILE", seed as "--seed N" }
@@ -38,9 +40,18 @@ fn is_standard_output(path: Path?) -> Bool {
 
 fn main() -> u8 {
   options = cli.read<Options>("gossip") catch e { return cli.report(e) }
-  story = stories.plan(options.words.join(" "), options.seed)
-    else return cli.report(cli.invalid("gossip", "give me a rumor with at least one word in it"))
+  rumor = options.words.join(" ")
+  words = reading.find_words(rumor)
+  if words.is_empty() {
+    return cli.report(cli.invalid("gossip", "give me a rumor with at least one word in it"))
+  }
 
+  if options.beats {
+    Console.print(libretto.write_beats(words))
+    return 0
+  }
+
+  story = stories.plan(rumor, options.seed) else panic("every word has a syllable")
   frames = FrameCount.of(score.length_ms(story) * samples_per_ms)
     else return cli.report(cli.invalid("gossip", "that rumor is too long for a WAV file to hold"))
 

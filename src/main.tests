@@ -25,9 +25,22 @@ test "a file that can't be saved is reported" with scenarios {
 
 test "a rumor with no words is refused" with scenarios {
   with_tool(() => {
-    result = run_command(each("", "?!", "$ ½ ?!"))
-    expect result.exit_code == 2
+    result = run_command(each("", "?!", "$ ½ ?!") + each("", " --beats"))
+    expect result.exit_code == 2 and result.stdout == ""
     expect result.stderr.contains("at least one word")
+  })
+}
+
+test "--beats prints one line, and writes no file" with scenarios {
+  with_tool(() => {
+    out = each("", "-o out.wav", "-o -", "-o nowhere/out.wav")
+    expect run_command(`"Мария saw the police at the hotel, didn't she?" --beats ` + out)
+      == CommandResult {
+        exit_code: 0,
+        stdout: "мария=DI-bo-GU-to-lu SAW the PO-lice at the HO-tel, DI-dnt she?\n",
+      }
+
+    expect read_file_bytes("gossip.wav") is none and read_file_bytes("out.wav") is none
   })
 }
 

@@ -1,6 +1,7 @@
 // Reads a sentence as syllables, by rules of thumb for English spelling.
 import unicode
 import ./alphabets { is_apostrophe, is_part_of_word, spell }
+import ./entries { Beat }
 import ./longhand
 import ./syllables { Ending, Onset, Spelling, Syllable, Vowel }
 
@@ -31,7 +32,8 @@ const terminal_marks =
   unicode.property_ranges("Terminal_Punctuation") else panic("no such property")
 
 // The letters are always a to z. A negative is a word that ends in n't.
-type Word { letters: Text, is_negative: Bool = false, ending: Ending } where letters.is_ascii()
+pub type Word { typed: Text, letters: Text, is_negative: Bool, pub readonly ending: Ending }
+  where letters.is_ascii()
 
 // The letters of a word that spell one vowel sound.
 type Nucleus { start: Int, end: Int }
@@ -40,12 +42,36 @@ type Nucleus { start: Int, end: Int }
 pub fn read(sentence: Str) -> List<Syllable> {
   claim never panics
 
+  find_words(sentence).flat_map(word => read_word(word))
+}
+
+pub fn find_words(sentence: Str) -> List<Word> {
   var words = split_words(longhand.write(sentence))
   if edit words.last() is some(last) {
     if last.ending is :word { last.ending = :clause }
   }
 
-  words.flat_map(word => read_word(word))
+  words
+}
+
+pub fn Word.key(self) -> Text { alphabets.key(@typed) }
+
+pub fn Word.beats(self) -> List<Beat> { beats_of(read_word(self)) }
+
+fn beats_of(word: [Syllable]) -> List<Beat> {
+  beats = word.map(syllable => {
+    Beat { letters: syllable.spelling.text(), is_stressed: syllable.is_stressed }
+  })
+
+  // With no vowel, "dn't" has all its letters in its first syllable. But a beat needs some to be
+  // written.
+  if beats is [first, second] and second.letters.is_empty() {
+    start = first.letters.first_bytes(max(1, first.letters.size - 2))
+    rest = first.letters.trim_prefix(start)
+    return [Beat { ..first, letters: start }, Beat { ..second, letters: rest }]
+  }
+
+  beats
 }
 
 fn split_words(sentence: Str) -> List<Word> {
@@ -58,7 +84,10 @@ fn split_words(sentence: Str) -> List<Word> {
 
     letters = spell(typed)
     is_negative = letters.ends_with("nt") and last_part(typed) == "t"
-    if not letters.is_empty() { words.push(Word { letters, is_negative, ending: :word }) }
+    if not letters.is_empty() {
+      words.push(Word { typed, letters, is_negative, ending: :word })
+    }
+
     typed.clear()
 
     // A question stays one whatever marks follow it, as in "really?!".
