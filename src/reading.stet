@@ -1,7 +1,7 @@
 // Reads a sentence as syllables, by rules of thumb for English spelling.
 import unicode
 import ./alphabets { is_apostrophe, is_part_of_word, spell }
-import ./entries { Beat }
+import ./entries { Beat, Entry }
 import ./longhand
 import ./syllables { Ending, Onset, Spelling, Syllable, Vowel }
 
@@ -21,8 +21,8 @@ const scansions = Map.of(
     "e-LEV-en", "e-LEV-enth", "NINE-teen", "NINE-teenth", "FOR-ty", "NINE-ty", "HUN-dred",
     "MIL-lion", "MIL-lionth", "TWEN-ti-eth", "THIR-ti-eth", "FOR-ti-eth", "FIF-ti-eth",
     "SIX-ti-eth", "SEV-en-ti-eth", "EIGH-ti-eth", "NINE-ti-eth",
-  ],
-  scanned => (spell(scanned), copy scanned),
+  ].map(typed => entries.parse(typed) else panic("a scansion is malformed")),
+  entry => (entry.word, entry),
 )
 
 const question_marks = "?\u{37e}？﹖︖؟՞፧᥅꘏꛷‽⁇⁈⁉❓❔"
@@ -114,7 +114,7 @@ fn punctuation(c: Char) -> Ending? {
 
 fn read_word(word: Word) -> List<Syllable> {
   letters = word.letters
-  if scansions.get(letters) is some(scanned) { return read_scanned(scanned, word.ending) }
+  if scansions.get(letters) is some(entry) { return read_entry(entry, word.ending) }
 
   nuclei = if word.is_negative { find_negative_nuclei(letters) } else { find_nuclei(letters) }
   var spellings = List<Spelling>(), from = 0
@@ -150,10 +150,9 @@ fn read_word(word: Word) -> List<Syllable> {
 }
 
 // Each syllable sounds as it would by itself, so "LEV" is short and "NINE" is long.
-fn read_scanned(scanned: Str, word_ending: Ending) -> List<Syllable> {
-  parts = scanned.split('-').list()
-  List.filled_by(parts.size, at => {
-    letters = spell(parts[at])
+fn read_entry(entry: Entry, word_ending: Ending) -> List<Syllable> {
+  List.filled_by(entry.beats.size, at => {
+    Beat { letters, is_stressed } = entry.beats[at]
     nuclei = find_nuclei(letters)
     Nucleus { start, end } = nuclei[nuclei.size - 1]  // The i of "-lion" only leads into the o.
     spelling = Spelling {
@@ -162,8 +161,8 @@ fn read_scanned(scanned: Str, word_ending: Ending) -> List<Syllable> {
       after: letters[end..],
     }
 
-    ending: Ending = if at == parts.size - 1 { word_ending } else { :nothing }
-    read_syllable(spelling, spelling.after, is_stressed: parts[at] != letters, ending: ending)
+    ending: Ending = if at == entry.beats.size - 1 { word_ending } else { :nothing }
+    read_syllable(spelling, spelling.after, is_stressed, ending)
   })
 }
 
