@@ -1,6 +1,7 @@
-// Reads a sentence as syllables, by rules of thumb for English spelling.
+// Reads a sentence as syllables, by rules of thumb for English spelling and the user's corrections.
 import unicode
 import ./alphabets { is_apostrophe, is_part_of_word, spell }
+import ./corrections { Corrections }
 import ./entries { Beat, Entry }
 import ./longhand
 import ./syllables { Ending, Onset, Spelling, Syllable, Vowel }
@@ -32,25 +33,33 @@ const terminal_marks =
   unicode.property_ranges("Terminal_Punctuation") else panic("no such property")
 
 // The letters are always a to z. A negative is a word that ends in n't.
-pub type Word { typed: Text, letters: Text, is_negative: Bool, pub readonly ending: Ending }
-  where letters.is_ascii()
+pub type Word {
+  typed: Text,
+  letters: Text,
+  is_negative: Bool,
+  pub readonly ending: Ending,
+  correction: Entry? = none,
+} where letters.is_ascii()
 
 // The letters of a word that spell one vowel sound.
 type Nucleus { start: Int, end: Int }
 
 // Returns no syllables if the sentence has no letters or digits.
-pub fn read(sentence: Str) -> List<Syllable> {
+pub fn read(sentence: Str, given: Corrections = Corrections {}) -> List<Syllable> {
   claim never panics
 
-  find_words(sentence).flat_map(word => read_word(word))
+  find_words(sentence, given).flat_map(word => read_word(word))
 }
 
-pub fn find_words(sentence: Str) -> List<Word> {
+pub fn find_words(sentence: Str, given: Corrections = Corrections {}) -> List<Word> {
   var words = split_words(longhand.write(sentence))
   if edit words.last() is some(last) {
     if last.ending is :word { last.ending = :clause }
   }
 
+  if given.is_empty() { return words }  // This saves working out the keys.
+  assigned = given.assign(words.map(word => word.key()))
+  for at, entry in assigned { words[at].correction = entry }
   words
 }
 
@@ -112,7 +121,15 @@ fn punctuation(c: Char) -> Ending? {
   if is_terminal or c is '…' | '—' | '―' { :clause } else { none }
 }
 
+// A correction that agrees with the guess leaves it alone, since a guess takes its vowels from the
+// whole word, and an entry from each beat.
 fn read_word(word: Word) -> List<Syllable> {
+  guessed = guess(word)
+  entry = word.correction else return guessed
+  if entry.beats == beats_of(guessed) { guessed } else { read_entry(entry, word.ending) }
+}
+
+fn guess(word: Word) -> List<Syllable> {
   letters = word.letters
   if scansions.get(letters) is some(entry) { return read_entry(entry, word.ending) }
 
@@ -153,8 +170,7 @@ fn read_word(word: Word) -> List<Syllable> {
 fn read_entry(entry: Entry, word_ending: Ending) -> List<Syllable> {
   List.filled_by(entry.beats.size, at => {
     Beat { letters, is_stressed } = entry.beats[at]
-    nuclei = find_nuclei(letters)
-    Nucleus { start, end } = nuclei[nuclei.size - 1]  // The i of "-lion" only leads into the o.
+    Nucleus { start, end } = main_nucleus(letters)
     spelling = Spelling {
       before: letters[..start],
       vowels: letters[start..end],
@@ -164,6 +180,14 @@ fn read_entry(entry: Entry, word_ending: Ending) -> List<Syllable> {
     ending: Ending = if at == entry.beats.size - 1 { word_ending } else { :nothing }
     read_syllable(spelling, spelling.after, is_stressed, ending)
   })
+}
+
+// A beat is sung on its first vowel, as in "league", but the i of "-lion" only leads into the o.
+fn main_nucleus(beat: Str) -> Nucleus {
+  nuclei = find_nuclei(beat)
+  first = nuclei[0]
+  next = nuclei.get(1) else return first
+  if beat[first.start..next.start] == "i" { next } else { first }
 }
 
 // `rest` is the letters that follow its vowels.

@@ -1,0 +1,45 @@
+// The entries that the user gave, and which word of the rumor each one goes to.
+import unicode
+import ./entries { Entry }
+
+// An entry from --say. `typed` is kept to quote in a refusal.
+pub data Said { typed: Text, entry: Entry }
+
+pub data Corrections { said: List<Said> = [] }
+
+pub type Refusal = malformed(typed: Text)
+
+pub fn Corrections.is_empty(self) -> Bool { @said.is_empty() }
+
+// Commas and question marks are ignored, so that the line from --beats can be pasted.
+pub fn parse_said(line: Str) -> List<Said> {
+  var said = List<Said>()
+  for typed in unicode.words(line) {
+    bare = typed.replace(",", "").replace("?", "")
+    if bare.is_empty() { continue }
+    entry = entries.parse(bare) else fail Refusal.malformed(typed)
+    said.push(Said { typed, entry })
+  }
+
+  said
+}
+
+// Returns the entry, if any, for each of a rumor's words, given their keys. A word's entries go to
+// its occurrences in order, and the last covers any that remain.
+pub fn Corrections.assign(self, words: [Text]) -> List<Entry?> {
+  claim result.size == words.size
+
+  var stacks = Map<Text, List<Entry>>()  // A word's next entry is on top.
+  for said in reverse @said { stacks.get_or_insert(said.entry.word, []).push(said.entry) }
+
+  var assigned = List<Entry?>()
+  for word in words {
+    if edit stacks.get(word) is some(stack) {
+      assigned.push(if stack.size > 1 { stack.pop() } else { stack.last() })
+    } else {
+      assigned.push(none)
+    }
+  }
+
+  assigned
+}
