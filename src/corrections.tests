@@ -1,6 +1,9 @@
+import ./delivery
 import ./libretto
 import ./reading
 import ./rumors { Rumor }
+import ./stories { Story }
+import ./syllables { Syllable }
 
 fn saying(line: Str) -> Corrections { Corrections { said: parse_said(line) } }
 
@@ -61,4 +64,87 @@ test "an entry that agrees with the guess keeps the guess's vowels" {
 test "the uncorrected line, given back, changes nothing" (drawn: Rumor, text: Text) {
   rumor = each(drawn.typed(), text, "didn't didnt n't dn't Mr's Mrs. м ч di Þór ﷺ नमस्ते ΝΙΚΟΣ")
   expect reading.read(rumor, saying(beats_line(rumor, Corrections {}))) == reading.read(rumor)
+}
+
+fn story_of(rumor: Str, seed: Int, given: Corrections) -> Story {
+  stories.plan(rumor, seed, given) else panic("no story")
+}
+
+// Entries for the words that a Rumor is made of. Some agree with the guess.
+table Mend  | typed: Str {
+  flat      | "hat"
+  loud      | "THE"
+  same      | "BA-ker"
+  recut     | "BAK-er"
+  moved     | "ba-KER"
+  negative  | "IS-n't"
+  fewer     | "PIA-no"
+  more      | "gondolier=GON-do-lee-AIR"
+  number    | "nine=NI-ner"
+  ampersand | "AND"
+  drawn_out | "hmm=HM-MM-MM-MM-MM-MM-MM-MM-MM-MM-MM-MM-MM-MM-MM-MM-MM-MM-MM-MM-MM-MM"
+}
+
+fn mending(mends: [Mend]) -> Corrections { saying(mends.map(mend => mend.typed).join(" ")) }
+
+test "corrections never change the cast" (rumor: Rumor, seed: Int, mends: List<Mend>) {
+  expect story_of(rumor.typed(), seed, mending(mends)).cast
+    == story_of(rumor.typed(), seed, Corrections {}).cast
+}
+
+// The sound and the libretto are made from the story alone.
+test "a corrected line, given back, makes the same story" (
+  drawn: Rumor,
+  text: Text,
+  seed: Int,
+  mends: List<Mend>,
+) {
+  (rumor, given) = ("{drawn.typed()} {text}", mending(mends))
+  expect story_of(rumor, seed, saying(beats_line(rumor, given))) == story_of(rumor, seed, given)
+}
+
+// Every beat is followed by a space, and is in capitals if it's stressed.
+fn chant(phrase: [Syllable]) -> Text {
+  phrase
+    .map(syllable => {
+      letters = syllable.spelling.text()
+      "{if syllable.is_stressed { letters.upper_ascii() } else { letters }} "
+    })
+    .join("")
+}
+
+test "everyone is given the beats and stress that are shown" (rumor: Rumor, mends: List<Mend>) {
+  var shown = ""
+  for entry in beats_line(rumor.typed(), mending(mends)).words() {
+    beats = entry.cut('=').1 else entry
+    shown += beats.trim_suffix(",").trim_suffix("?").replace("-", " ") + " "
+  }
+
+  story = story_of(rumor.typed(), 0, mending(mends))
+  expect chant(story.sentence) == shown
+  expect " {shown}".contains(" {chant(story.phrase)}")
+}
+
+test "the five seconds and the juiciest stretch count the corrected beats" {
+  expect story_of("a ".repeat(30), 0, Corrections {}).phrase.size == 30
+  expect story_of("a ".repeat(30), 0, saying("A")).phrase.size == 20
+  expect story_of("hat ".repeat(30), 0, saying("hat")).phrase.size == 30
+
+  story = story_of("a ".repeat(30) + ", " + "at ".repeat(15), 0, saying("AT"))
+  expect chant(story.phrase) == "AT ".repeat(15)
+  expect delivery.plain_length_ms(story.phrase) == 15 * 240 + 210
+}
+
+test "the neighbors seize on the corrected stress" {
+  var seized = List<Text>()
+  for seed in 0..40 {
+    story = story_of("the police came to the hotel", seed, saying("po-LICE ho-TEL"))
+    for turn in story.turns() {
+      twist = turn.retelling.telling.twist else panic("no twist")
+      seized.push(story.phrase[twist.at].spelling.text())
+    }
+  }
+
+  expect seized.count(beat => beat is "lice" | "tel") > seized.size / 2
+  expect seized.count(beat => beat is "po" | "ho") < seized.size / 20
 }

@@ -1,8 +1,9 @@
 // Everything that is decided about a rumor before any sound is made.
 import fnv
-import random
+import random { Rng }
 import ./banks { Retelling, Side }
 import ./cast { Cast, Neighbor }
+import ./corrections { Corrections }
 import ./gist
 import ./longhand
 import ./races { Race }
@@ -25,26 +26,42 @@ pub data Story {
 pub data Turn { side: Side, house: Size, neighbor: Neighbor, retelling: Retelling }
 
 // Returns none if the rumor has no words.
-pub fn plan(rumor: Str, seed: Int) -> Story? uses nothing {
-  claim (result is none) == reading.read(rumor).is_empty()
-  claim if result is some(story) { story.sentence == reading.read(rumor) }
+pub fn plan(rumor: Str, seed: Int, given: Corrections = Corrections {}) -> Story? uses nothing {
+  claim (result is none) == reading.read(rumor, given).is_empty()
+  claim if result is some(story) { story.sentence == reading.read(rumor, given) }
 
+  uncorrected = try plan_uncorrected(rumor, seed)
+  if given.is_empty() { return uncorrected }
+
+  // The cast is drawn with whatever numbers the race leaves, so another race would change it. It
+  // has to come from the uncorrected story.
+  sentence = reading.read(rumor, given)
+  phrase = gist.of(sentence)
+  var rng = rng_for(rumor, seed)
+  Story { ..uncorrected, sentence, phrase, race: races.run(phrase, edit rng) }
+}
+
+fn plan_uncorrected(rumor: Str, seed: Int) -> Story? {
   sentence = reading.read(rumor)
   if sentence.is_empty() { return none }
 
-  // The rumor is part of the seed, so that each gets a cast of its own. It goes in as longhand,
-  // so that "27" gets the same one as "twenty seven".
-  var rng = random.new(fnv.hash_64("{seed} {longhand.write(rumor)}"))
+  var rng = rng_for(rumor, seed)
   phrase = gist.of(sentence)
   race = races.run(phrase, edit rng)
   Story { sentence, phrase, cast: cast.draw(edit rng), race, seed: rng.next() }
 }
 
+// The rumor is part of the seed, so that each gets a cast of its own. It goes in as longhand, so
+// that "27" gets the same one as "twenty seven".
+fn rng_for(rumor: Str, seed: Int) -> Rng {
+  random.new(fnv.hash_64("{seed} {longhand.write(rumor)}"))
+}
+
 // Nothing of how a rumor was typed reaches the story, except through its longhand.
-pub proof fn same_longhand_same_story(typed: Str, words: Str, seed: Int) {
+pub proof fn same_longhand_same_story(typed: Str, words: Str, seed: Int, given: Corrections) {
   require longhand.write(typed) == longhand.write(words)
 
-  claim plan(typed, seed) == plan(words, seed)
+  claim plan(typed, seed, given) == plan(words, seed, given)
 }
 
 // Both banks' turns, in the order that they start.
