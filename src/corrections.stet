@@ -7,7 +7,7 @@ pub data Said { typed: Text, entry: Entry }
 
 pub data Corrections { said: List<Said> = [] }
 
-pub type Refusal = malformed(typed: Text)
+pub type Refusal = malformed(typed: Text) | left_over(typed: Text)
 
 pub fn Corrections.is_empty(self) -> Bool { @said.is_empty() }
 
@@ -22,6 +22,19 @@ pub fn parse_said(line: Str) -> List<Said> {
   }
 
   said
+}
+
+// Returns the first entry from --say with no occurrence left to go to, given a rumor's keys.
+pub fn Corrections.left_over(self, words: [Text]) -> Said? {
+  var occurrences = Map<Text, Int>()
+  for word in words { occurrences.increment(word) }
+  for said in @said {
+    edit left = occurrences.get_or_insert(said.entry.word, 0)
+    if left == 0 { return said }
+    left -= 1
+  }
+
+  none
 }
 
 // Returns the entry, if any, for each of a rumor's words, given their keys. A word's entries go to

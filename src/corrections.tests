@@ -16,6 +16,13 @@ test "a word's entries go to its occurrences in order, and the last covers the r
   expect beats_line("she, she and she", saying("she AND SHE")) == "she, SHE AND SHE"
 }
 
+test "the first entry with no occurrence left is found" {
+  words: List<Text> = ["she", "and", "she"]
+  expect saying(each("", "SHE", "AND she SHE")).left_over(words) is none
+  expect saying("she and she SHE, he").left_over(words)?.typed == "SHE,"
+  expect saying("he she").left_over(words)?.typed == "he"
+}
+
 test "an entry matches a whole word, however that's typed" {
   expect beats_line("HÔTEL 𝐡𝐨𝐭𝐞𝐥 ‘ho’tel’ hotels", saying("ho-TEL"))
     == "ho-TEL ho-TEL ho-TEL HO-tels"

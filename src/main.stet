@@ -1,7 +1,9 @@
-// gossip RUMOR... [-o FILE] [--seed N] [--beats]
+// gossip RUMOR... [-o FILE] [--seed N] [--beats] [--say ENTRIES]...
 import cli
 import io
+import system
 import ./canal
+import ./corrections { Corrections, Refusal }
 import ./libretto
 import ./reading
 import ./score
@@ -12,13 +14,34 @@ import ./wav { FrameCount }
 // Races a rumor down both banks of a Venetian canal. Saves it as a stereo WAV, and prints who sings
 // what.
 data Options {
-  words: List<Text>,     // a harmless sentence, such as "the baker bought a new hat"
-  out: cli.FileOrDash?,  // where to save the sound, if not in gossip.wav
-  seed: Int = 0,         // another number gives another cast and another race
-  beats: Bool,           // only print each word's beats, with the stressed ones in capitals
+  words: List<Text>,       // a harmless sentence, such as "the baker bought a new hat"
+  out: cli.FileOrDash?,    // where to save the sound, if not in gossip.wav
+  seed: Int = 0,           // another number gives another cast and another race
+  beats: Bool,             // only print each word's beats, with the stressed ones in capitals
+  say: List<cli.AnyText>,  // correct some words, as in "po-LICE Siobhan=shi-VAWN"
 }
 
-Options is cli.Cli { words as "RUMOR", out as "-o --out FILE", seed as "--seed N" }
+Options is cli.Cli {
+  words as "RUMOR", out as "-o --out FILE", seed as "--seed N", say as "--say ENTRIES"
+}
+
+fn read_corrections(options: Options, rumor: Str) -> Corrections {
+  given = Corrections { said: corrections.parse_said(options.say.map(say => say.text()).join(" ")) }
+  if given.said.is_empty() { return given }
+
+  keys = reading.find_words(rumor).map(word => word.key())
+  if given.left_over(keys) is some(said) { fail Refusal.left_over(said.typed) }
+  given
+}
+
+fn refuse(refusal: Refusal) -> u8 {
+  message = match refusal {
+    :malformed(typed) => "\"{typed}\" isn't an entry like ho-TEL or Siobhan=shi-VAWN"
+    :left_over(typed) => "the rumor has no word left for \"{typed}\" to go to"
+  }
+
+  cli.report(cli.invalid("gossip", system.unquoted_line(message)))
+}
 
 fn save(story: Story, frames: FrameCount, path: Path?) {
   io.save_or_print(path, add => {
@@ -41,17 +64,17 @@ fn is_standard_output(path: Path?) -> Bool {
 fn main() -> u8 {
   options = cli.read<Options>("gossip") catch e { return cli.report(e) }
   rumor = options.words.join(" ")
-  words = reading.find_words(rumor)
-  if words.is_empty() {
+  if reading.find_words(rumor).is_empty() {
     return cli.report(cli.invalid("gossip", "give me a rumor with at least one word in it"))
   }
 
+  given = read_corrections(options, rumor) catch e { return refuse(e) }
   if options.beats {
-    Console.print(libretto.write_beats(words))
+    Console.print(libretto.write_beats(reading.find_words(rumor, given)))
     return 0
   }
 
-  story = stories.plan(rumor, options.seed) else panic("every word has a syllable")
+  story = stories.plan(rumor, options.seed, given) else panic("every word has a syllable")
   frames = FrameCount.of(score.length_ms(story) * samples_per_ms)
     else return cli.report(cli.invalid("gossip", "that rumor is too long for a WAV file to hold"))
 

@@ -1,5 +1,5 @@
 // These tests run the real main on a simulated machine.
-import server/scenarios { CommandResult, read_file_bytes, run_command }
+import server/scenarios { CommandResult, read_file_bytes, run_command, write_file }
 import ./banks { Side }
 import ./delivery
 import ./ears
@@ -25,7 +25,7 @@ test "a file that can't be saved is reported" with scenarios {
 
 test "a rumor with no words is refused" with scenarios {
   with_tool(() => {
-    result = run_command(each("", "?!", "$ ½ ?!") + each("", " --beats"))
+    result = run_command(each("", "?!", "$ ½ ?!") + each("", " --beats", " --say ho-TEL"))
     expect result.exit_code == 2 and result.stdout == ""
     expect result.stderr.contains("at least one word")
   })
@@ -41,6 +41,85 @@ test "--beats prints one line, and writes no file" with scenarios {
       }
 
     expect read_file_bytes("gossip.wav") is none and read_file_bytes("out.wav") is none
+  })
+}
+
+fn expect_beats(rumor: Str, options: Str, line: Str) {
+  expect run_command("\"{rumor}\" --beats {options}")
+    == CommandResult { exit_code: 0, stdout: "{line}\n" }
+}
+
+test "--beats shows what --say corrects, and several of those join in order" with scenarios {
+  with_tool(() => {
+    expect_beats(
+      "The police came to the hotel, didn't they?",
+      `--say "po-LICE? Hotel=ho-TEL" --say "DID-n't, THEY"`,
+      "the po-LICE CAME to the ho-TEL, DID-nt THEY?",
+    )
+    expect_beats(
+      "She will record a record, and she will record it",
+      `--say "SHE she re-CORD RE-cord re-CORD will"`,
+      "SHE will re-CORD a RE-cord, and she will re-CORD it",
+    )
+    expect_beats("she she she", "--say she --say '' --say SHE", "she SHE SHE")
+  })
+}
+
+test "the uncorrected line, given back, makes the uncorrected libretto" with scenarios {
+  with_tool(() => {
+    rumor = `"Mr. Rossi is very quiet, isn't he?"`
+    expected = """
+      0:01         a passerby               mutters  mister rossi is very quiet, isnt he?
+      0:04  left   the contessa, nasal      longer   mister roossi is very quiet, isnt he?
+      0:07  right  the postman, breathless  higher   mister rossi is very ^QUIET, isnt he?
+      0:10  left   Nonna Orsola, ancient    higher   mister ^^ROOSsi is very quiet, isnt he?
+      0:13  right  the coalman, gravelly    trill    mister ro~ssi is very ^QUIET, isnt he?
+      0:14  left   the abbess, hooting      trill    mister ^^ROOSsi is very quie~~t, isnt he?
+      0:16  right  the gondolier, brassy    longer   mister ro~ssi is very ^QUIEEET, isnt he?
+      0:19  left   Zia Bice, reedy          longer   miiiister ^^ROOSsi is very quie~~t, isnt he?
+      0:20  right  the admiral, booming     trill    mister ro~ssi is ve~~~ry ^QUIEEET, isnt he?
+      0:23  left   Marietta, breathless     trill    miiiister ^^ROO~~~~Ssi is very quie~~t, isnt he?
+      0:25  right  poor Alvise, tearful     higher   mister ^^^RO~Ssi is ve~~~ry ^QUIEEET, isnt he?
+      0:30  left   the fishwife, gravelly   higher   miiiister ^^ROO~~~~Ssi is very ^^^^QUIE~~T, isnt he?
+      0:30  right  the notary, nasal        trill    mister ^^^RO~Ssi is ve~~~ry ^QUIEEE~~~~~T, isnt he?
+      0:36  left   the diva, brassy         longer   miiiister ^^ROO~~~~Ssi is very ^^^^QUIE~~T, iiiiisnt he?
+      0:37  right  Nonno Momolo, ancient    higher   mister ^^^RO~Ssi is ^^^^^VE~~~ry ^QUIEEE~~~~~T, isnt he?
+      0:44  right  Don Piero, hooting       longer   mister ^^^RO~Ssi is ^^^^^VE~~~ry ^QUIEEE~~~~~T, iiiiiisnt he?
+      0:44  left   Siora Lucrezia, booming  higher   miiiister ^^ROO~~~~Ssi is ^^^^^^VEry ^^^^QUIE~~T, iiiiisnt he?
+      0:50  left   Siora Lucrezia           cackles  (first to the bridge)
+      0:55         the baker, very small             mister rossi is very quiet, isnt he?
+      """
+    expect run_command("{rumor} --say 'MIS-ter ROS-si is VE-ry QUIET, I-snt he?'")
+      == CommandResult { exit_code: 0, stdout: "{expected}\n" }
+  })
+}
+
+test "the libretto shows the letters of a respelling" with scenarios {
+  with_tool(() => {
+    expect run_command("Siobhan? --say siobhan=shi-VAWN").stdout.ends_with(" shivawn?\n")
+  })
+}
+
+// A refusal prints nothing on standard output, and leaves an old WAV alone.
+fn expect_refusal(options: Str, exit_code: Int, message: Str) {
+  write_file("gossip.wav", "old")
+  result = run_command("'the hotel is shut' {options} {each("", "--beats", "-o -")}")
+  expect result.exit_code == exit_code and result.stdout == ""
+  expect result.stderr.contains(message)
+  expect scenarios.read_file("gossip.wav") == "old"
+}
+
+test "a malformed entry is refused" with scenarios {
+  with_tool(() => {
+    typed = each("ho--TEL", "Ho-tel", "ho-TEL2", "=TEL", "hotel=", "-TEL", "о-ТЕЛЬ")
+    expect_refusal("--say IS --say '{typed}'", 2, "\"{typed}\" isn't an entry")
+  })
+}
+
+test "an entry with no occurrence left is refused" with scenarios {
+  with_tool(() => {
+    expect_refusal("--say 'ho-TEL ho-TEL'", 2, `no word left for "ho-TEL"`)
+    expect_refusal("--say 'Café=ca-FAY'", 2, `no word left for "Café=ca-FAY"`)
   })
 }
 
