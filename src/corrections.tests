@@ -23,6 +23,48 @@ test "the first entry with no occurrence left is found" {
   expect saying("he she").left_over(words)?.typed == "he"
 }
 
+test "a phrasebook's spaces, blank lines and comments are skipped, but still counted" {
+  text = "\u{feff}# Names\r\n\r\n \tho-TEL\u{a0}\r\n  # po-LICE\n \n"
+  expect parse_phrasebook(text) == parse_said("ho-TEL").map(said => said.entry)
+
+  bad = each("Giu-SEP-pe", "po-LICE,", "po-LICE ho-TEL", "po-LICE # them")
+  expect parse_phrasebook("{text} {bad}") fails Refusal.malformed_line(_, 6)
+}
+
+type Name = ann | bo | cy
+
+// Each entry has its own number of beats, which tells them apart.
+test "entries are given out as a slow model gives them" (
+  rumor: List<Name>,
+  said: List<Name>,
+  book: List<Name>,
+) {
+  var all = List<Text>()
+  for at, name in said + book { all.push("{name.name}={"la-".repeat(at)}LA") }
+  given = Corrections {
+    said: parse_said(all[..said.size].join(" ")),
+    phrasebook: parse_phrasebook(all[said.size..].join("\n")),
+  }
+
+  words = rumor.map(name => copy name.name)
+  assigned = given.assign(words)
+  for at, name in rumor {
+    var expected = book.find_last_where(other => other == name).map(line => said.size + line)
+    earlier = rumor[..at].count(other => other == name)
+    for place, named in said {
+      if named == name and said[..place].count(other => other == name) <= earlier {
+        expected = place
+      }
+    }
+
+    expect assigned[at].map(entry => entry.beats.size - 1) == expected
+  }
+
+  expect (given.left_over(words) is none) == Name.all.all(
+    name => said.count(other => other == name) <= rumor.count(other => other == name)
+  )
+}
+
 test "an entry matches a whole word, however that's typed" {
   expect beats_line("HÔTEL 𝐡𝐨𝐭𝐞𝐥 ‘ho’tel’ hotels", saying("ho-TEL"))
     == "ho-TEL ho-TEL ho-TEL HO-tels"

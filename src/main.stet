@@ -1,4 +1,4 @@
-// gossip RUMOR... [-o FILE] [--seed N] [--beats] [--say ENTRIES]...
+// gossip RUMOR... [-o FILE] [--seed N] [--beats] [--say ENTRIES]... [--phrasebook FILE]
 import cli
 import io
 import system
@@ -19,6 +19,7 @@ data Options {
   seed: Int = 0,           // another number gives another cast and another race
   beats: Bool,             // only print each word's beats, with the stressed ones in capitals
   say: List<cli.AnyText>,  // correct some words, as in "po-LICE Siobhan=shi-VAWN"
+  phrasebook: cli.File?,   // a file of such entries, one a line
 }
 
 Options is cli.Cli {
@@ -26,7 +27,12 @@ Options is cli.Cli {
 }
 
 fn read_corrections(options: Options, rumor: Str) -> Corrections {
-  given = Corrections { said: corrections.parse_said(options.say.map(say => say.text()).join(" ")) }
+  var given = Corrections {}
+  for say in options.say { given.said.append(corrections.parse_said(say.text())) }
+  if options.phrasebook is some(file) {
+    given.phrasebook = corrections.parse_phrasebook(io.read_text(file.path()))
+  }
+
   if given.said.is_empty() { return given }
 
   keys = reading.find_words(rumor).map(word => word.key())
@@ -35,8 +41,10 @@ fn read_corrections(options: Options, rumor: Str) -> Corrections {
 }
 
 fn refuse(refusal: Refusal) -> u8 {
+  complaint = "isn't an entry like ho-TEL or Siobhan=shi-VAWN"
   message = match refusal {
-    :malformed(typed) => "\"{typed}\" isn't an entry like ho-TEL or Siobhan=shi-VAWN"
+    :malformed(typed) => "\"{typed}\" {complaint}"
+    :malformed_line(typed, number) => "line {number} of the phrasebook: \"{typed}\" {complaint}"
     :left_over(typed) => "the rumor has no word left for \"{typed}\" to go to"
   }
 
@@ -68,7 +76,13 @@ fn main() -> u8 {
     return cli.report(cli.invalid("gossip", "give me a rumor with at least one word in it"))
   }
 
-  given = read_corrections(options, rumor) catch e { return refuse(e) }
+  given = read_corrections(options, rumor) catch e {
+    return match e {
+      Refusal(refusal) => refuse(refusal)
+      io.Error(error) => io.report(1, "gossip: {error}")
+    }
+  }
+
   if options.beats {
     Console.print(libretto.write_beats(reading.find_words(rumor, given)))
     return 0

@@ -123,6 +123,43 @@ test "an entry with no occurrence left is refused" with scenarios {
   })
 }
 
+test "a phrasebook corrects the words that --say doesn't name" with scenarios {
+  with_tool(() => {
+    names = """
+      # The people I gossip about
+      giu-SEP-pe
+      Giuseppe=ju-SEP-pay
+      Siobhan=shi-VAWN
+
+        МАРИЯ=ma-REE-a
+      ho-TEL
+      ca-FÉ
+      """
+    write_file("names.txt", "{names}\n")
+    expect_beats(
+      "Dr. Giuseppe owes Мария 40 ducats at the hotel café",
+      `--say "HO-TEL FOR-TY" --phrasebook names.txt`,
+      "DOC-tor giuseppe=ju-SEP-pay OWES мария=ma-REE-a FOR-TY DU-cats at the HO-TEL ca-FE",
+    )
+    expect_beats("hotel, hotel", "--phrasebook names.txt", "ho-TEL, ho-TEL")
+  })
+}
+
+test "a malformed line is refused, even if the rumor lacks its word" with scenarios {
+  with_tool(() => {
+    write_file("names.txt", "# Names\nho-TEL\nGiu-SEP-pe\n")
+    expect_refusal("--phrasebook names.txt", 2, `line 3 of the phrasebook: "Giu-SEP-pe"`)
+  })
+}
+
+test "a phrasebook that is missing or isn't UTF-8 is reported" with scenarios {
+  with_tool(() => {
+    write_file("latin1.txt", concat(["ca-F", [0xc9]]))
+    name = each("missing.txt", "latin1.txt")
+    expect_refusal("--phrasebook {name}", 1, name)
+  })
+}
+
 // Runs the tool, and returns its plan and what each ear hears of the file that it saved.
 fn listen(rumor: Str, seed: Int) -> (Story, List<List<F64>>) {
   expect run_command("{rumor} --seed {seed}").exit_code == 0

@@ -31,6 +31,19 @@ cmp libretto piped-libretto
 cmp gossip.wav short.wav
 cmp libretto short-libretto
 
+# Corrections from ten thousand lines change the sound. The line that shows them, given back by
+# itself, makes the very same file and libretto.
+rumor="Мария saw the police at the hotel, didn't she?"
+{ seq 10000 | tr 0-9 a-j | sed 's/^/ZAN-/'; echo 'мария=ma-REE-a'; echo ho-TEL; } > names.txt
+"$PROGRAM" "$rumor" -o guessed.wav > /dev/null
+"$PROGRAM" "$rumor" --say po-LICE --phrasebook names.txt -o mended.wav > mended-libretto
+if cmp -s guessed.wav mended.wav; then exit 1; fi
+line=$("$PROGRAM" "$rumor" --say po-LICE --phrasebook names.txt --beats)
+test "$line" = 'мария=ma-REE-a SAW the po-LICE at the ho-TEL, DI-dnt she?'
+"$PROGRAM" "$rumor" --say "$line" > libretto
+cmp gossip.wav mended.wav
+cmp libretto mended-libretto
+
 # A number far too large for any integer is still raced, and the baker says every digit.
 "$PROGRAM" "$(yes 9 | head -n 500 | tr -d '\n')" > libretto
 test "$(tail -n 1 libretto | grep -o nine | wc -l)" -eq 500
