@@ -51,12 +51,22 @@ pub fn read(sentence: Str, given: Corrections = Corrections {}) -> List<Syllable
   find_words(sentence, given).flat_map(word => read_word(word))
 }
 
+pub proof fn same_longhand_same_syllables(typed: Str, words: Str, given: Corrections) {
+  require longhand.write(typed) == longhand.write(words)
+
+  claim read(typed, given) == read(words, given)
+}
+
 pub fn find_words(sentence: Str, given: Corrections = Corrections {}) -> List<Word> {
   var words = split_words(longhand.write(sentence))
   if edit words.last() is some(last) {
     if last.ending is :word { last.ending = :clause }
   }
 
+  correct(words, given)
+}
+
+fn correct(take words: List<Word>, given: Corrections) -> List<Word> {
   if given.is_empty() { return words }  // This saves working out the keys.
   assigned = given.assign(words.map(word => word.key()))
   for at, entry in assigned { words[at].correction = entry }
@@ -121,9 +131,27 @@ fn punctuation(c: Char) -> Ending? {
   if is_terminal or c is '…' | '—' | '―' { :clause } else { none }
 }
 
+// There's one syllable for each beat, with its letters and its stress.
+spec fn has_beats(word: [Syllable], beats: [Beat]) -> Bool {
+  word.size == beats.size and every at in 0..beats.size {
+    spelling = word[at].spelling
+    spelling.before.bytes + spelling.vowels.bytes + spelling.after.bytes == beats[at].letters.bytes
+      and word[at].is_stressed == beats[at].is_stressed
+  }
+}
+
 // A correction that agrees with the guess leaves it alone, since a guess takes its vowels from the
 // whole word, and an entry from each beat.
 fn read_word(word: Word) -> List<Syllable> {
+  claim result.size > 0
+  claim if word.correction is some(entry) and entry.beats != beats_of(guess(word)) {
+    has_beats(result, entry.beats)
+  }
+
+  claim if word.correction is none or word.correction?.beats == beats_of(guess(word)) {
+    result == guess(word)
+  }
+
   guessed = guess(word)
   entry = word.correction else return guessed
   if entry.beats == beats_of(guessed) { guessed } else { read_entry(entry, word.ending) }

@@ -29,6 +29,7 @@ pub data Turn { side: Side, house: Size, neighbor: Neighbor, retelling: Retellin
 pub fn plan(rumor: Str, seed: Int, given: Corrections = Corrections {}) -> Story? uses nothing {
   claim (result is none) == reading.read(rumor, given).is_empty()
   claim if result is some(story) { story.sentence == reading.read(rumor, given) }
+  claim if result is some(story) { story.phrase == gist.of(story.sentence) }
 
   uncorrected = try plan_uncorrected(rumor, seed)
   if given.is_empty() { return uncorrected }
@@ -62,6 +63,26 @@ pub proof fn same_longhand_same_story(typed: Str, words: Str, seed: Int, given: 
   require longhand.write(typed) == longhand.write(words)
 
   claim plan(typed, seed, given) == plan(words, seed, given)
+
+  reading.same_longhand_same_syllables(typed, words, given)
+  reading.same_longhand_same_syllables(typed, words, Corrections {})
+}
+
+pub proof fn corrections_keep_the_cast(rumor: Str, seed: Int, given: Corrections) {
+  claim plan(rumor, seed, given)?.cast == plan(rumor, seed)?.cast
+}
+
+// Nothing of how corrections were given reaches the story, except through the syllables. Either
+// may be empty.
+pub proof fn same_syllables_same_story(
+  rumor: Str,
+  seed: Int,
+  one: Corrections,
+  other: Corrections,
+) {
+  require reading.read(rumor, one) == reading.read(rumor, other)
+
+  claim plan(rumor, seed, one) == plan(rumor, seed, other)
 }
 
 // Both banks' turns, in the order that they start.
