@@ -27,6 +27,44 @@ If a sentence takes over five seconds to say, the neighbors race only its juicie
 between words wherever it can be, and the baker says all of it. The exit code is 2 for a rumor with no
 words or more than a WAV can hold (about 12 hours), and 1 if the file can't be saved.
 
+## Seeing the beats, and putting them right
+Beats and stress are guessed from the spelling, and the neighbors seize on the stress. `--beats` prints
+the guesses, with the stressed beats in capitals, and writes no file. `--say` corrects them.
+
+    $ tmp/main "the police came to the hotel, didn't they?" --beats
+    the PO-lice CAME to the HO-tel, DI-dnt they?
+    $ tmp/main "the police came to the hotel, didn't they?" --beats --say "po-LICE ho-TEL"
+    the po-LICE CAME to the ho-TEL, DI-dnt they?
+    $ tmp/main "the police came to the hotel, didn't they?" --say "po-LICE ho-TEL"  # saves it
+
+For one rumor and seed, corrections never change who lives in which house. The race and the canal's
+length may change.
+
+An entry is a word written that way, as in `ho-TEL`, or respelled, as in `Siobhan=shi-VAWN`. A word in
+another script is always respelled: `мария=ma-REE-a`.
+- A beat is letters from a to z, all capitals if it's stressed and all lower case if not. Any number
+  may be stressed, even none.
+- Each beat is one syllable, with the vowel that its own letters suggest, so `cafe=ca-FAY` ends like
+  "day". If they suggest several, it has the first, as in `LEAGUE`, except that the i of `MIL-lion`
+  only leads into the o. An entry that agrees with the guess changes nothing, vowels included.
+- An entry matches a whole word, whatever its case, accents, typeface or apostrophes. Numbers, titles
+  and & go by their words, so `for-TY` corrects 40. A hyphen in the rumor parts two words.
+- `--say` ignores commas and question marks, so you can paste the whole line and mend one word.
+  Several `--say` options join in order. A word's entries go to its occurrences in order, and the last
+  covers any that remain, so `SHE she` stresses only the first "she".
+
+`--phrasebook FILE` holds your regular names, in UTF-8, one entry a line:
+
+    # The people I gossip about
+    Giuseppe=ju-SEP-pay
+    Siobhan=shi-VAWN
+
+Each covers every occurrence of its word, unless `--say` names that word. A later line replaces an
+earlier one. Blank lines, lines that start with # and words that aren't in the rumor are passed over.
+
+The exit code is 2 for a malformed entry, or one in `--say` with no occurrence left to go to, and 1 if
+the phrasebook can't be read. A refusal prints nothing on standard output, and leaves any old WAV alone.
+
 ## Numbers, titles and &
 These make the very same sound and libretto as typing their words would.
 
@@ -51,15 +89,21 @@ There's no dictionary, so there are limits:
   "Dr's" isn't a title either.
 - "Didn't" has two beats and "aren't" has one, but only with the apostrophe, and only if n't ends the
   word. "Didnt" and "couldn't've" go by rules of thumb for English spelling, like all other words.
-  Those get some wrong, such as "café" and "ninety's".
+  Those get some wrong, such as "café" and "ninety's", which `--say` can put right.
 
 ## What's proved
-These hold for every sentence and seed. All but the last are about the plan of the race. That the
-text is read as the right syllables, that the juiciest are picked, and that the sound follows the
-plan are only tested.
+These hold for every sentence, seed and set of corrections. All but the last are about the plan of the
+race. That the text is read as the right syllables, that the juiciest are picked, and that the sound
+follows the plan are only tested.
 - Two rumors that are the same once their numbers, titles and & are written out get the same plan,
   down to the cast and the seed of the sound. That they're written out as the right words is only
   tested.
+- Corrections never change who lives in which house.
+- A word whose entry differs from its guess gets one syllable for each beat, with that beat's letters
+  and stress. Any other word keeps its guess exactly. That entries are parsed rightly and go to the
+  right words, and that a beat gets the right vowel, are only tested.
+- Two sets of corrections that give a rumor the same syllables give it the same plan. That the line
+  from `--beats` gives back the same syllables is only tested.
 - Any sentence with a syllable in it can be raced, and the baker is given every syllable that was
   read. Writing it out, reading it, cutting it down and planning the race can't panic, and the canal
   has two to nine houses a side.
@@ -103,6 +147,9 @@ whatever is over 70% of it.
   from twelve words and eleven kinds of gap.
 - Numbers, titles and & make the same plan as their words, typed by hand. Those rumors are made from
   twenty pieces and eight kinds of gap. The saved files are compared for one rumor.
+- The line from `--beats`, given back, makes the same plan, and the neighbors and the baker are given
+  just the beats and stress that it shows. The corrections are drawn from eleven entries. The saved
+  files are compared for one rumor.
 - A long story is cut inside a word no more often than in any other stretch that could be raced.
 - Other things being equal, a gossip picks each open vowel more often than each closed one.
 - The baker comes last, alone, small and unexaggerated. That's on many seeds of one rumor.
@@ -112,6 +159,8 @@ whatever is over 70% of it.
 - Every word that a number can turn into has its true beats and stress, and so do English's words in
   n't. Other spellings have only examples.
 - Generated text with no number, title or & stays as it was typed, and so keeps its cast and race.
+- What `--beats` shows for a word reads back as an entry for it, in generated text and for the letters
+  and marks of every script. Entries go to the same occurrences as in a slow model.
 
 **Only tested, by measuring samples:**
 - Every timbre sings in tune across both registers, and any two differ in spectrum, roughness or
@@ -125,6 +174,7 @@ No test can say whether the voices sound like people, or whether a person can te
 
 ## Where things are
 In src/, `longhand` writes out titles, & and `numbers`, and `alphabets` says what a letter is.
+`entries` reads and writes a word's beats, and `corrections` says which word each entry goes to.
 `reading` and `gist` find the syllables. `tellings`, `banks`, `races` and `cast` decide the story, and
 `stories` holds it. `score` turns it into cues with `delivery` and `reactions`. `voice` and `props`
 make the sounds, `canal` and `echo` mix them, and `wav` writes them. For the tests, rumors.tests draws
