@@ -51,7 +51,8 @@ another script is always respelled: `мария=ma-REE-a`.
   and & go by their words, so `for-TY` corrects 40. A hyphen in the rumor parts two words.
 - `--say` ignores commas and question marks, so you can paste the whole line and mend one word.
   Several `--say` options join in order. A word's entries go to its occurrences in order, and the last
-  covers any that remain, so `SHE she` stresses only the first "she".
+  covers any that remain, so `SHE she` stresses only the first "she". Linux allows 128 KB in one
+  argument, so a line of over an hour of talk may need several.
 
 `--phrasebook FILE` holds your regular names, in UTF-8, one entry a line:
 
