@@ -1,25 +1,29 @@
 # Notes
 
 ## Open questions about the spec
-None.
+- Should `--houses` be allowed to make a race last over a minute? A wordy rumor can't pass nine houses in that time, and the ticket doesn't lift rule 4. So the minute wins: the rumor gets as many houses as fit, and a line on standard error says so.
 
 ## What must always hold
 1. Each retelling is the one before it on its bank with exactly one new exaggeration, big enough to hear. The rest of the tune and the rhythm stay, and a question stays a question.
 2. Each new exaggeration beats, in its own kind, whatever last came across the water. That's counted in levels, and each bank counts pitch from its own register, an octave from the other's. So a low voice's 294 Hz can beat a high voice's 466 Hz.
 3. I can tell the voices apart: one bank in each ear, one speaker at a time on a bank, and no throat used twice.
-4. The race is over within a minute, and the cackle goes to the bank that reached the bridge first.
+4. The race is over within a minute, whatever `--houses` asks for, and the cackle goes to the bank that reached the bridge first.
 5. The baker has the last word, alone and small, and says just what I typed, with nothing exaggerated.
-6. The file is a whole stereo WAV that never clips, and the same rumor, seed and corrections make the same file.
+6. The file is a whole stereo WAV that never clips, and the same rumor, seed, corrections and `--houses` make the same file.
 7. Typing a number, a title or "&" gives the very same sound and libretto as typing its words in its place, in lower case, with a space wherever two words would touch.
 8. Any rumor that a WAV can hold can be raced, and the baker says all of it.
 9. The line that `--beats` prints, given back as the only correction, makes the very same file and libretto as the corrections that printed it.
 10. Everyone says each word with just the beats and stress that `--beats` shows.
-11. With no corrections, every rumor makes the same file as it did before there were any. An entry with just the beats and stress that a word gets uncorrected changes nothing, vowels included.
-12. For one rumor and seed, corrections never change who lives in which house.
+11. With no corrections and no `--houses`, every rumor makes the same file as it did before there were any. An entry with just the beats and stress that a word gets uncorrected changes nothing, vowels included.
+12. For one rumor and seed, neither corrections nor `--houses` ever change who lives in which house.
 13. A refusal prints nothing on standard output, and leaves any old WAV alone. `--beats` writes no file.
+14. Without `--houses`, or with the number that it gets anyway, every rumor makes the very same file and libretto as it did before there was such an option.
+15. A canal of any length is a whole story: the mutter, the race, the cackle at the bridge and the baker. The voices come nearer all the way to the bridge.
+16. `--houses` never changes which words are raced, what the baker says or what `--beats` prints.
 
 ## Other rules
-- A wordier rumor passes fewer houses, so that it still reaches the bridge in time. A short one passes nine on each bank.
+- A wordier rumor passes fewer houses, so that it still reaches the bridge in time. A short one passes nine on each bank, unless `--houses` asks for fewer.
+- `--houses` may ask for more than a rumor gets anyway. A length fits if one of 100 races along it is over within the minute. If it doesn't fit, the next shorter is tried, and the file is the same as if that had been asked for.
 - The banks take turns for the first fifth of the canal, and then overlap. The left bank speaks first, and wins a dead heat. The loser finishes the retelling that it's in, which counts from the bang of its shutter.
 - Unless a word is corrected, its syllables come from rules of thumb for English spelling. Accents and typefaces, as in 𝐛𝐨𝐥𝐝, make no difference. Each letter of another script is one syllable. The libretto shows those letters as the nonsense that is sung.
 - A word that ends in n't has two beats, stressed on the first, except that ain't, aren't, can't, don't, shan't, weren't and won't have one. It needs its apostrophe, in any style.
@@ -41,5 +45,5 @@ None.
 - An entry's own word isn't written out: `Dr=DOC` doesn't match the title, and `40=FOR-ty` is malformed.
 - In `--say`, any white space parts two entries. The plain "," and "?" are dropped wherever they are, and don't part them. In a phrasebook they're malformed.
 - A phrasebook may have a byte-order mark and CR LF line ends. One that isn't UTF-8 can't be read.
-- Only the first fault is reported, in this order: no words, a malformed entry in `--say`, the phrasebook, an entry with no occurrence left.
+- Only the first fault is reported, in this order: a bad option such as `--houses 10`, no words, a malformed entry in `--say`, the phrasebook, an entry with no occurrence left.
 - `--beats` shows a rumor even if it's too long for a WAV.
