@@ -13,6 +13,11 @@ const latest_start_ms = opening_ms + banks.lead_in_ms + banks.max_phrase_ms  // 
 pub const cackle_ms = 2900
 pub const max_houses = tellings.max_retellings / 2
 
+// Races along one canal differ by ten seconds or more, so one that overruns doesn't rule it out.
+const tries_per_canal = 100
+
+pub type Houses = Int where 2 <= it <= max_houses
+
 // The bridge is at the last of each bank's `houses`.
 pub data Race { left: Bank, right: Bank, houses: Int, winner: Side }
 
@@ -73,6 +78,25 @@ pub fn run(phrase: [Syllable], edit rng: Rng) -> Race {
 
     race = run_past(houses, phrase, edit rng)
     if race.over_ms() <= minute_ms { return race }
+  }
+
+  panic("a phrase is too long to race")
+}
+
+// Runs a rumor's `usual` race again, along a canal of the length that was asked for. The minute
+// comes first, so if no race fits in it there, the canal is shortened until one does.
+pub fn resize(usual: Race, asked: Houses, phrase: [Syllable], rng: Rng) -> Race {
+  proved require is_raceable(phrase)
+
+  for houses in reverse 1..=asked {
+    if houses == usual.houses { return usual }
+
+    // Each length starts from the same draws, so its race doesn't depend on what was asked for.
+    var draws = copy rng
+    for _ in 0..tries_per_canal {
+      race = run_past(houses, phrase, edit draws)
+      if race.over_ms() <= minute_ms { return race }
+    }
   }
 
   panic("a phrase is too long to race")

@@ -1,9 +1,15 @@
 import ./ears
+import ./races { Houses }
 import ./rumors { Rumor, each_rumor }
 import ./stories
 import ./syllables { Vowel }
 
-fn story_of(rumor: Str, seed: Int) -> Story { stories.plan(rumor, seed) else panic("no story") }
+fn story_of(rumor: Str, seed: Int, houses: Houses? = none) -> Story {
+  stories.plan(rumor, seed, houses: houses) else panic("no story")
+}
+
+// Tries the canal that a rumor gets anyway, and one of the drawn length.
+fn each_canal(drawn: Houses) -> Houses? { each(none, some(drawn)) }
 
 fn gestures(cue: Cue) -> List<Gesture> {
   :voice(_, gestures) = cue.source else return []
@@ -14,8 +20,11 @@ fn Cue.ends_ms(self) -> Int { @at_ms + gestures(self).sum(gesture => gesture.ms)
 
 fn Cue.is_by(self, throat: Throat) -> Bool { @source is :voice(speaker, _) and speaker == throat }
 
-test "the baker speaks last, alone and small, in the first mutter's rhythm and tune" (seed: u32) {
-  story = story_of("the baker bought a new hat", seed)
+test "the baker speaks last, alone and small, in the first mutter's rhythm and tune" (
+  seed: u32,
+  houses: Houses,
+) {
+  story = story_of("the baker bought a new hat", seed, each_canal(houses))
   voices = cues(story).filter(cue => cue.source is :voice(..))
   first = voices[0]
   last = voices[voices.size - 1]
@@ -198,8 +207,9 @@ test "a twist lands 130 ms into its own syllable" (rumor: Rumor, seed: u32) {
 test "each neighbor gasps and then speaks, and a bank has one voice at a time" (
   rumor: Rumor,
   seed: u32,
+  houses: Houses,
 ) {
-  story = story_of(each_rumor(rumor), seed)
+  story = story_of(each_rumor(rumor), seed, each_canal(houses))
   side = each(Side.all)
   voices = cues(story).filter(cue => cue.source is :voice(..) and cue.place.side == side)
   expect every at in 1..voices.size { voices[at - 1].ends_ms() <= voices[at].at_ms }
@@ -210,8 +220,12 @@ test "each neighbor gasps and then speaks, and a bank has one voice at a time" (
   }
 }
 
-test "only the bank that finishes first cackles, and within the minute" (rumor: Rumor, seed: u32) {
-  story = story_of(each_rumor(rumor), seed)
+test "only the bank that finishes first cackles, and within the minute" (
+  rumor: Rumor,
+  seed: u32,
+  houses: Houses,
+) {
+  story = story_of(each_rumor(rumor), seed, each_canal(houses))
   side = each(Side.all)
   ours = story.race.bank(side).retellings
   theirs = story.race.bank(side.other()).retellings
@@ -224,6 +238,26 @@ test "only the bank that finishes first cackles, and within the minute" (rumor: 
   cackles = voices[2 * ours.size..]
   expect cackles.size == if is_first { 1 } else { 0 }
   expect cackles.all(cue => cue.at_ms == our_ms and cue.ends_ms() <= story.race.over_ms() <= 60_000)
+}
+
+// How loud each of the winning bank's shutters is, and how much it echoes.
+fn winning_bangs(story: Story) -> List<(F64, F64)> {
+  cues(story).filter(cue => cue.place.side == story.race.winner).filter_map(cue => {
+    if cue.source is :shutter(loudness) { some((loudness, cue.place.echo)) } else { none }
+  })
+}
+
+test "the houses come nearer all the way, and every canal's bridge is as near" (
+  rumor: Rumor,
+  seed: u32,
+  houses: Houses,
+) {
+  bangs = winning_bangs(story_of(rumor.typed(), seed, houses))
+  expect every at in 1..bangs.size {
+    bangs[at].0 > bangs[at - 1].0 and bangs[at].1 < bangs[at - 1].1
+  }
+
+  expect bangs.last() == winning_bangs(story_of(rumor.typed(), seed)).last()
 }
 
 // A voice's peaks are about three times its level, and the limiter's knee is at 0.7.

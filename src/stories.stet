@@ -6,7 +6,7 @@ import ./cast { Cast, Neighbor }
 import ./corrections { Corrections }
 import ./gist
 import ./longhand
-import ./races { Race }
+import ./races { Houses, Race }
 import ./reading
 import ./syllables { Syllable }
 
@@ -26,11 +26,24 @@ pub data Story {
 pub data Turn { side: Side, house: Size, neighbor: Neighbor, retelling: Retelling }
 
 // Returns none if the rumor has no words.
-pub fn plan(rumor: Str, seed: Int, given: Corrections = Corrections {}) -> Story? uses nothing {
+pub fn plan(
+  rumor: Str,
+  seed: Int,
+  given: Corrections = Corrections {},
+  houses: Houses? = none,
+) -> Story? uses nothing {
   claim (result is none) == reading.read(rumor, given).is_empty()
   claim if result is some(story) { story.sentence == reading.read(rumor, given) }
   claim if result is some(story) { story.phrase == gist.of(story.sentence) }
 
+  usual = try plan_usual(rumor, seed, given)
+  asked = houses else return usual
+  race = races.resize(usual.race, asked, usual.phrase, rng_for(rumor, seed))
+  Story { ..usual, race }
+}
+
+// The story on the canal that a rumor gets if no length is asked for.
+fn plan_usual(rumor: Str, seed: Int, given: Corrections) -> Story? {
   uncorrected = try plan_uncorrected(rumor, seed)
   if given.is_empty() { return uncorrected }
 
