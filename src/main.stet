@@ -1,10 +1,12 @@
-// gossip RUMOR... [-o FILE] [--seed N] [--beats] [--say ENTRIES]... [--phrasebook FILE]
+// gossip RUMOR... [-o FILE] [--seed N] [--houses N] [--beats]
+//   [--say ENTRIES]... [--phrasebook FILE]
 import cli
 import io
 import system
 import ./canal
 import ./corrections { Corrections, Refusal }
 import ./libretto
+import ./races { Houses }
 import ./reading
 import ./score
 import ./sound { samples_per_ms }
@@ -17,13 +19,18 @@ data Options {
   words: List<Text>,       // a harmless sentence, such as "the baker bought a new hat"
   out: cli.FileOrDash?,    // where to save the sound, if not in gossip.wav
   seed: Int = 0,           // another number gives another cast and another race
+  houses: Houses?,         // how many houses on each bank, if they fit in a minute
   beats: Bool,             // only print each word's beats, with the stressed ones in capitals
   say: List<cli.AnyText>,  // correct some words, as in "po-LICE Siobhan=shi-VAWN"
   phrasebook: cli.File?,   // a file of such entries, one a line
 }
 
 Options is cli.Cli {
-  words as "RUMOR", out as "-o --out FILE", seed as "--seed N", say as "--say ENTRIES"
+  words as "RUMOR",
+  out as "-o --out FILE",
+  seed as "--seed N",
+  houses as "--houses N",
+  say as "--say ENTRIES"
 }
 
 fn read_corrections(options: Options, rumor: Str) -> Corrections {
@@ -88,7 +95,8 @@ fn main() -> u8 {
     return 0
   }
 
-  story = stories.plan(rumor, options.seed, given) else panic("every word has a syllable")
+  story =
+    stories.plan(rumor, options.seed, given, options.houses) else panic("every word has a syllable")
   frames = FrameCount.of(score.length_ms(story) * samples_per_ms)
     else return cli.report(cli.invalid("gossip", "that rumor is too long for a WAV file to hold"))
 
@@ -99,5 +107,11 @@ fn main() -> u8 {
   // The libretto mustn't end up inside a WAV that's being piped.
   text = libretto.write(story)
   if is_piped { io.print_error(text.trim_end()) } else { Console.print(text.trim_end()) }
+
+  passed = story.race.houses
+  if options.houses is some(asked) and passed < asked {
+    io.print_error("gossip: to finish within a minute, it passes {passed} houses and not {asked}")
+  }
+
   0
 }

@@ -160,6 +160,64 @@ test "a phrasebook that is missing or isn't UTF-8 is reported" with scenarios {
   })
 }
 
+// Each paragraph is a command line, and then the libretto that the owner expects of it.
+const usual_canals: Str = embed "golden/houses.txt"
+
+test "asking for the houses that a rumor gets anyway keeps its libretto" with scenarios {
+  with_tool(() => {
+    paragraph = each(usual_canals.split_text("\n\n").map(text => copy text))
+    (command, some(expected)) = paragraph.cut('\n') else panic("no libretto")
+    expect run_command(command) == CommandResult { exit_code: 0, stdout: "{expected.trim_end()}\n" }
+  })
+}
+
+test "three houses make a whole story in under 35 seconds" with scenarios {
+  with_tool(() => {
+    result = run_command("the baker bought a new hat --houses 3")
+    expect result.exit_code == 0 and result.stderr == ""
+
+    lines = result.stdout.lines()
+    expect lines.size == 9 and lines[0].ends_with("mutters  the baker bought a new hat")
+    expect lines[1..7].map(line => copy line[6..].cut(',').0) == [
+      "left   Don Piero",
+      "right  the contessa",
+      "left   Zanetto",
+      "right  the fishwife",
+      "left   Nonno Momolo",
+      "right  the diva",
+    ]
+    expect lines[7].contains("cackles")
+    expect lines[7].contains("Nonno Momolo") or lines[7].contains("the diva")
+    expect lines[8].contains("very small") and lines[8].ends_with(" the baker bought a new hat")
+
+    saved = read_file_bytes("gossip.wav") else panic("nothing was saved")
+    expect saved.size < 44 + 35 * 24_000 * 4
+  })
+}
+
+test "a canal that had to be shortened is reported" with scenarios {
+  with_tool(() => {
+    result = run_command("no! ".repeat(20) + "--houses 9")
+    expect result.exit_code == 0 and result.stdout.contains("cackles")
+    expect result.stderr == "gossip: to finish within a minute, it passes 6 houses and not 9\n"
+  })
+}
+
+test "--houses doesn't change what --beats prints" with scenarios {
+  with_tool(() => {
+    write_file("names.txt", "ho-TEL\n")
+    options = "--houses {each(2, 9)} {each("--say ho-TEL", "--phrasebook names.txt")}"
+    expect_beats("the police came to the hotel", options, "the PO-lice CAME to the ho-TEL")
+  })
+}
+
+test "houses that aren't a whole number from 2 to 9 are refused" with scenarios {
+  with_tool(() => {
+    typed = each("1", "10", "3.5", "0", "-3", "three", "''", "", "99999999999999999999")
+    expect_refusal("--houses {typed}", 2, "--houses")
+  })
+}
+
 // Runs the tool, and returns its plan and what each ear hears of the file that it saved.
 fn listen(rumor: Str, seed: Int) -> (Story, List<List<F64>>) {
   expect run_command("{rumor} --seed {seed}").exit_code == 0

@@ -49,9 +49,15 @@ for side in ears:
 # samples over its knee. A peak may put a few there. Of 200 races, the last two here had
 # the highest peak and the most such samples (2% of one second).
 knee = 0.7 * 32768
-for rumor, seed in [("the baker bought a new hat", 0), ("the baker bought a new hat", 22), ("hat", 12)]:
+for rumor, seed, *options in [
+    ("the baker bought a new hat", 0),
+    ("the baker bought a new hat", 0, "--houses", "2"),
+    ("the baker bought a new hat", 22),
+    ("hat", 12),
+]:
     piped = subprocess.run(
-        [os.environ["PROGRAM"], rumor, "--seed", str(seed), "-o", "-"], capture_output=True, check=True)
+        [os.environ["PROGRAM"], rumor, "--seed", str(seed), "-o", "-", *options],
+        capture_output=True, check=True)
     race = array.array("h", piped.stdout[44:])
     for ear in race[0::2], race[1::2]:
         for start in range(0, len(ear), rate):

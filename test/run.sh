@@ -3,6 +3,7 @@
 set -eu
 
 "$PROGRAM" --help | grep -q usage
+"$PROGRAM" --help | grep -q -- '--houses N'
 
 code=0
 "$PROGRAM" '?!' 2> err || code=$?
@@ -17,6 +18,11 @@ cmp gossip.wav piped.wav
 cmp libretto piped-libretto
 "$PROGRAM" the baker bought a new hat --seed 1 -o other.wav > /dev/null
 if cmp -s gossip.wav other.wav; then exit 1; fi
+
+# Asking for the houses that it gets anyway changes nothing.
+"$PROGRAM" the baker bought a new hat --houses 9 -o - > piped.wav 2> piped-libretto
+cmp gossip.wav piped.wav
+cmp libretto piped-libretto
 
 # The libretto stays out of a WAV that reaches standard output through a link.
 ln -s /dev/stdout linked.wav
