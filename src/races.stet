@@ -83,17 +83,40 @@ pub fn run(phrase: [Syllable], edit rng: Rng) -> Race {
   panic("a phrase is too long to race")
 }
 
+// What a race has to be on a canal of any length.
+pub spec fn is_whole(race: Race, phrase: [Syllable]) -> Bool {
+  (left_ms, right_ms) = (race.left.latest().ends_ms, race.right.latest().ends_ms)
+  starts_plainly(race, phrase)
+    and is_fairly_won(race)
+    and outdoes_all_heard(race.left, race.right)
+    and outdoes_all_heard(race.right, race.left)
+    and max(left_ms, right_ms) <= 60_000
+    and min(left_ms, right_ms) + cackle_ms <= 60_000
+    and 2 <= race.houses <= 9
+}
+
 // Runs a rumor's `usual` race again, along a canal of the length that was asked for. The minute
 // comes first, so if no race fits in it there, the canal is shortened until one does.
 pub fn resize(usual: Race, asked: Houses, phrase: [Syllable], rng: Rng) -> Race {
-  proved require is_raceable(phrase)
+  proved require is_raceable(phrase) and is_whole(usual, phrase)
+  claim never panics
+  claim terminates
+  claim is_whole(result, phrase)
+  claim result.houses <= asked
+  claim if asked >= usual.houses { result.houses >= usual.houses }
+  claim if result.houses == usual.houses { result == usual }
 
   for houses in reverse 1..=asked {
+    invariant houses >= 2  // Two houses always fit in the minute.
+    invariant if asked >= usual.houses { houses >= usual.houses }
+
     if houses == usual.houses { return usual }
 
     // Each length starts from the same draws, so its race doesn't depend on what was asked for.
     var draws = copy rng
-    for _ in 0..tries_per_canal {
+    for tries in 0..tries_per_canal {
+      invariant tries == 0 or houses > 2
+
       race = run_past(houses, phrase, edit draws)
       if race.over_ms() <= minute_ms { return race }
     }

@@ -35,24 +35,24 @@ pub fn plan(
   claim (result is none) == reading.read(rumor, given).is_empty()
   claim if result is some(story) { story.sentence == reading.read(rumor, given) }
   claim if result is some(story) { story.phrase == gist.of(story.sentence) }
-
-  usual = try plan_usual(rumor, seed, given)
-  asked = houses else return usual
-  race = races.resize(usual.race, asked, usual.phrase, rng_for(rumor, seed))
-  Story { ..usual, race }
-}
-
-// The story on the canal that a rumor gets if no length is asked for.
-fn plan_usual(rumor: Str, seed: Int, given: Corrections) -> Story? {
-  uncorrected = try plan_uncorrected(rumor, seed)
-  if given.is_empty() { return uncorrected }
+  claim if result is some(story) { races.is_whole(story.race, story.phrase) }
+  claim if result is some(story) and houses is some(most) { story.race.houses <= most }
 
   // The cast is drawn with whatever numbers the race leaves, so another race would change it. It
-  // has to come from the uncorrected story.
-  sentence = reading.read(rumor, given)
-  phrase = gist.of(sentence)
-  var rng = rng_for(rumor, seed)
-  Story { ..uncorrected, sentence, phrase, race: races.run(phrase, edit rng) }
+  // has to come from the uncorrected story, on the canal that it gets anyway.
+  var story = try plan_uncorrected(rumor, seed)
+  if not given.is_empty() {
+    sentence = reading.read(rumor, given)
+    phrase = gist.of(sentence)
+    var rng = rng_for(rumor, seed)
+    story = Story { ..story, sentence, phrase, race: races.run(phrase, edit rng) }
+  }
+
+  if houses is some(asked) {
+    story.race = races.resize(story.race, asked, story.phrase, rng_for(rumor, seed))
+  }
+
+  story
 }
 
 fn plan_uncorrected(rumor: Str, seed: Int) -> Story? {
@@ -72,17 +72,34 @@ fn rng_for(rumor: Str, seed: Int) -> Rng {
 }
 
 // Nothing of how a rumor was typed reaches the story, except through its longhand.
-pub proof fn same_longhand_same_story(typed: Str, words: Str, seed: Int, given: Corrections) {
+pub proof fn same_longhand_same_story(
+  typed: Str,
+  words: Str,
+  seed: Int,
+  given: Corrections,
+  houses: Houses?,
+) {
   require longhand.write(typed) == longhand.write(words)
 
-  claim plan(typed, seed, given) == plan(words, seed, given)
+  claim plan(typed, seed, given, houses) == plan(words, seed, given, houses)
 
   reading.same_longhand_same_syllables(typed, words, given)
   reading.same_longhand_same_syllables(typed, words, Corrections {})
 }
 
-pub proof fn corrections_keep_the_cast(rumor: Str, seed: Int, given: Corrections) {
-  claim plan(rumor, seed, given)?.cast == plan(rumor, seed)?.cast
+pub proof fn options_keep_the_cast(rumor: Str, seed: Int, given: Corrections, houses: Houses?) {
+  claim plan(rumor, seed, given, houses)?.cast == plan(rumor, seed)?.cast
+}
+
+pub proof fn usual_houses_change_nothing(
+  rumor: Str,
+  seed: Int,
+  given: Corrections,
+  houses: Houses,
+) {
+  require plan(rumor, seed, given) is some(usual) and usual.race.houses == houses
+
+  claim plan(rumor, seed, given, houses) == plan(rumor, seed, given)
 }
 
 // Nothing of how corrections were given reaches the story, except through the syllables. Either
@@ -92,10 +109,11 @@ pub proof fn same_syllables_same_story(
   seed: Int,
   one: Corrections,
   other: Corrections,
+  houses: Houses?,
 ) {
   require reading.read(rumor, one) == reading.read(rumor, other)
 
-  claim plan(rumor, seed, one) == plan(rumor, seed, other)
+  claim plan(rumor, seed, one, houses) == plan(rumor, seed, other, houses)
 }
 
 // Both banks' turns, in the order that they start.
