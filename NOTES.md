@@ -25,6 +25,7 @@
 - A wordier rumor passes fewer houses, so that it still reaches the bridge in time. A short one passes nine on each bank, unless `--houses` asks for fewer.
 - `--houses` may ask for more than a rumor gets anyway. A length fits if one of 100 races along it is over within the minute. If it doesn't fit, the next shorter is tried, and the file is the same as if that had been asked for.
 - The banks take turns for the first fifth of the canal, and then overlap. The left bank speaks first, and wins a dead heat. The loser finishes the retelling that it's in, which counts from the bang of its shutter.
+- The shorter the canal, the more it helps to speak first. With two houses, the left bank nearly always wins.
 - Unless a word is corrected, its syllables come from rules of thumb for English spelling. Accents and typefaces, as in 𝐛𝐨𝐥𝐝, make no difference. Each letter of another script is one syllable. The libretto shows those letters as the nonsense that is sung.
 - A word that ends in n't has two beats, stressed on the first, except that ain't, aren't, can't, don't, shan't, weren't and won't have one. It needs its apostrophe, in any style.
 - A number up to 999,999,999 is said in words, with no "and". One that starts with a zero, or is larger, is read digit by digit. Any script's digits count.

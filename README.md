@@ -27,6 +27,29 @@ If a sentence takes over five seconds to say, the neighbors race only its juicie
 between words wherever it can be, and the baker says all of it. The exit code is 2 for a rumor with no
 words or more than a WAV can hold (about 12 hours), and 1 if the file can't be saved.
 
+## A quick one
+`--houses N` asks for N houses on each bank, from 2 to 9, with the bridge at the last. This one lasts
+22 seconds, cackle and baker included:
+
+    $ tmp/main "the baker bought a new hat" --houses 3 -o quick.wav
+    0:01         a passerby              mutters  the baker bought a new hat
+    0:03  left   Don Piero, hooting      trill    the baker bought a new ha~t
+    0:05  right  the contessa, nasal     trill    the ba~~ker bought a new hat
+    0:06  left   Zanetto, reedy          longer   the baker bought a neww ha~t
+    0:08  right  the fishwife, gravelly  longer   the ba~~ker bought a new haaat
+    0:11  left   Nonno Momolo, ancient   higher   the baker bought a neww ^HA~T
+    0:12  right  the diva, brassy        higher   the ba~~ker bought a new ^HAAAT
+    0:13  left   Nonno Momolo            cackles  (first to the bridge)
+    0:18         the baker, very small            the baker bought a new hat
+
+For one rumor and seed, the same neighbors live in the same houses whatever N is. The exaggerations,
+the timing and the winner may change. Asking for the number that the rumor gets anyway changes nothing.
+It works with `--say` and `--phrasebook`. The exit code is 2 for an N that isn't a whole number from 2
+to 9, even with `--beats`.
+
+The race is still over within a minute. A rumor that's too wordy for N houses passes as many as the
+planner can fit, and a last line on standard error says how many. The exit code is still 0.
+
 ## Seeing the beats, and putting them right
 Beats and stress are guessed from the spelling, and the neighbors seize on the stress. `--beats` prints
 the guesses, with the stressed beats in capitals, and writes no file. `--say` corrects them.
@@ -93,13 +116,17 @@ There's no dictionary, so there are limits:
   Those get some wrong, such as "café" and "ninety's", which `--say` can put right.
 
 ## What's proved
-These hold for every sentence, seed and set of corrections. All but the last are about the plan of the
-race. That the text is read as the right syllables, that the juiciest are picked, and that the sound
-follows the plan are only tested.
+These hold for every sentence, seed, set of corrections and number of houses. All but the last are
+about the plan of the race. That the text is read as the right syllables, that the juiciest are picked,
+and that the sound follows the plan are only tested.
 - Two rumors that are the same once their numbers, titles and & are written out get the same plan,
   down to the cast and the seed of the sound. That they're written out as the right words is only
   tested.
-- Corrections never change who lives in which house.
+- Neither corrections nor `--houses` ever change who lives in which house.
+- `--houses` doesn't change which syllables are raced or given to the baker, and asking for the number
+  that a rumor gets anyway gives the very same plan. The canal is never longer than was asked for, and
+  asking for more than the usual number never gives fewer than that. That asking for fewer gives just
+  that many is only tested.
 - A word whose entry differs from its guess gets one syllable for each beat, with that beat's letters
   and stress. Any other word keeps its guess exactly. That entries are parsed rightly and go to the
   right words, and that a beat gets the right vowel, are only tested.
@@ -144,6 +171,8 @@ whatever is over 70% of it.
   one thing grows from house to house. A question stays a question.
 - A bank has one voice at a time, voices that overlap differ in timbre, and the winner is the one who
   cackles. Even the longest phrase passes five houses.
+- On a canal of any length, the winning bank's shutters get louder and echo less from house to house,
+  and end as near as on the usual one.
 - The baker says the vowels, stresses, pauses and questions that were typed. Those rumors are made
   from twelve words and eleven kinds of gap.
 - Numbers, titles and & make the same plan as their words, typed by hand. Those rumors are made from
@@ -169,7 +198,7 @@ whatever is over 70% of it.
 - In three races, every high note is in the saved file, on time and in its bank's ear. Holds, trills
   and beats are measured on one voice alone.
 - In two races, each neighbor's shutter and gasp, and the cackle, stand above all else in their ear.
-- In three races, the limiter touches under 3% of any second, and flattens no peak.
+- In four races, the limiter touches under 3% of any second, and flattens no peak.
 
 No test can say whether the voices sound like people, or whether a person can tell them all apart.
 
