@@ -117,41 +117,47 @@ There's no dictionary, so there are limits:
 
 ## What's proved
 These hold for every sentence, seed, set of corrections and number of houses. All but the last are
-about the plan of the race. That the text is read as the right syllables, that the juiciest are picked,
-and that the sound follows the plan are only tested.
+about the plan of the race: its syllables, its cast, its retellings and their timetable.
+
+What goes into the plan and what's made from it are only tested: that the text is read as the right
+syllables, that the juiciest are picked, and that the sound and the libretto follow the plan. That
+includes giving each retelling to the neighbor who lives in that house, and singing it in just the time
+that the timetable allows.
 - Two rumors that are the same once their numbers, titles and & are written out get the same plan,
   down to the cast and the seed of the sound. That they're written out as the right words is only
   tested.
-- Neither corrections nor `--houses` ever change who lives in which house.
-- `--houses` doesn't change which syllables are raced or given to the baker, and asking for the number
-  that a rumor gets anyway gives the very same plan. The canal is never longer than was asked for, and
-  asking for more than the usual number never gives fewer than that. That asking for fewer gives just
-  that many is only tested.
-- A word whose entry differs from its guess gets one syllable for each beat, with that beat's letters
-  and stress. Any other word keeps its guess exactly. That entries are parsed rightly and go to the
-  right words, and that a beat gets the right vowel, are only tested.
+- Neither corrections nor `--houses` ever change the plan's list of who lives in which house.
+- `--houses` doesn't change which syllables are raced or given to the baker. Asking for a rumor's usual
+  number, the one that it gets anyway, gives the very same plan.
+- The canal has two to nine houses a side, and never more than you asked for. Asking for more than the
+  usual number gives at least the usual number. That you get just as many as you asked for, when they
+  fit in the minute, is only tested.
+- If a word's entry differs from what `--beats` shows for it uncorrected, it gets one syllable for each
+  beat, with that beat's letters and stress. Any other word keeps its guess exactly. That entries are
+  parsed rightly and go to the right words, and that a beat gets the right vowel, are only tested.
 - Two sets of corrections that give a rumor the same syllables give it the same plan. That the line
   from `--beats` gives back the same syllables is only tested.
-- Any sentence with a syllable in it can be raced, and the baker is given every syllable that was
-  read. Writing it out, reading it, cutting it down and planning the race can't panic, and the canal
-  has two to nine houses a side.
+- No sentence with a syllable in it is turned down by the planner, and the baker is given every
+  syllable that was read. Writing it out, reading it, cutting it down and timing the race can't crash.
+  That drawing the cast can't is only tested.
 - A sentence of up to five seconds is raced whole. Of a longer one, the neighbors race an unbroken
   stretch of at least 2.5 seconds.
 - Both banks start from the same plain mutter. Each retelling is the one before it on its bank, with
   one syllable taken further in one way and nothing else changed. It doesn't start until that one
   has ended.
-- A step up along a bank is at least 3 semitones, 0.3 seconds or two turns of a trill. The semitones
-  are those that the syllable starts on. That its top and its end go up as far is only tested.
-- A new exaggeration goes to a higher level, in its kind, than anything in the rival versions whose
-  twists had crossed the water when it began. A twist has always crossed by the end of its own
-  retelling. That it does so 130 ms into its syllable is only tested.
-- The neighbors that are cast for a bank share a register, and the other bank has the other one. No
-  two on a bank have the same timbre, and none has the passerby's or the baker's. That's about their
-  names. That the timbres sound different is only tested.
-- The winner has sung at every house, and the other bank didn't fall silent before it did. No
-  shutter on that bank opens after the race is won. The left wins a dead heat.
-- Both banks have finished within a minute, and so has the time set aside for the cackle, which the
-  cackle always fits. The planner gets there by trying shorter canals, and one is proved to fit.
+- Each new exaggeration along a bank adds at least 3 semitones, 0.3 seconds or two turns of a trill.
+  The semitones are measured where the syllable starts. That its top and its end go up as far is only
+  tested.
+- Each new exaggeration goes to a higher level than any of its kind that had been heard from the other
+  bank when the neighbor began to speak. An exaggeration counts as heard by the end of its retelling at
+  the latest. That it's heard 130 ms into its syllable is only tested.
+- One bank's cast is all high voices, and the other's is all low. No two on a bank are given the same
+  timbre, such as reedy or booming, and none is given the passerby's or the baker's. That the timbres
+  sound different is only tested.
+- The winning bank has sung at every house, and the other didn't finish before it. The loser opens no
+  shutter after the race is won. The left wins a dead heat.
+- Both banks and the cackle are over within a minute. The baker may come after that. The planner gets
+  there by trying shorter canals, and one is proved to fit.
 - The WAV's header has the right sizes for the number of frames that it's given, the mixer gives
   exactly the length that it's asked for, and each frame takes four bytes. That the command gives
   them the same length is only tested.
