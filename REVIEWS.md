@@ -60,3 +60,67 @@ In a scratch copy, every claim was still proved with these three slips together:
 from the bridge, so that `--houses` moves them; a request for more than the usual houses ignored; and
 each retelling timed to end at its twist. The real program does none of them. README.md is corrected to
 say that those parts are only tested.
+
+## 2027-01-07, a second review, at 6a215a3
+Two more small bugs, one in corrections and one in the libretto. None in the race, the mix or the saved
+file. The code is as it was for the review above, so its two bugs are still open too.
+
+### Bugs
+**1. The usual respellings OH, AH, EYE and YOO are sung with other vowels.** They're how pronouncing
+guides write names, which is what a respelling is for. Each row's two entries make the same WAV, byte for
+byte, as in:
+
+    tmp/main "Rosa bought a hat" --say Rosa=ROH-za -o a.wav
+    tmp/main "Rosa bought a hat" --say Rosa=RAW-za -o b.wav
+
+| Entry | Right vowel, as in | What it did: the same WAV as |
+|-|-|-|
+| `Rosa=ROH-za` | go | `Rosa=RAW-za` |
+| `Ivan=EYE-van` | high | `Ivan=AY-van` |
+| `Giovanni=jo-VAH-nee` | car | `Giovanni=jo-VAT-nee` |
+| `Hugh=HYOO` | who | `Hugh=HIGH` |
+| `Chiara=KYAH-ra` | car | `Chiara=KIH-ra` |
+
+- Why: README.md says that a beat has "the vowel that its own letters suggest". The program has these
+  vowels, since `RO`, `IGH`, `VAR` and `HOO` get them.
+- `--beats` and the libretto show the letters as typed, so nothing warns of it.
+- An owner might let the last two rows go, by "if they suggest several, it has the first". But that y only
+  leads into the vowel, as the i of `MIL-lion` does.
+
+**2. The libretto shows no hold on the second beat of "mayn't".** It's a rare word.
+
+    $ tmp/main "mayn't"
+    0:06  left   the contessa, nasal      trill    ^^MAYY~~nt
+    0:08  left   Marietta, breathless     longer   ^^MAYY~~nt
+
+- Right answer: Marietta's line has more repeated letters than the contessa's. README.md says that "a
+  repeated letter is longer", and each retelling has one new exaggeration.
+- What it did: the two lines are the same. Some line repeats like this on 16 of seeds 0 to 19 of "she
+  mayn't", and on none for "she didn't" or "he isn't".
+
+### For the owner to decide
+- **A phrasebook's name is passed over when it has 's.** With README.md's phrasebook, "Siobhan saw
+  Siobhan's cat" is `siobhan=shi-VAWN SAW SIO-bhans CAT`, with no warning. It needs a second line.
+- **A long question can be raced as a statement.** In "did you know that the baker bought a new hat at the
+  market last Tuesday and wore it all the way to the opera with his wife?", the neighbors stop at "way",
+  with no rise. Only the baker asks it.
+- **`--houses 9` can give 8 where 9 would fit,** since it gives up after 100 races, as NOTES.md says.
+  "Mr. Rossi is very quiet, isn't he?" gets 9 with seed 0 and 8 with seed 1, and is cut on 329 of 500 seeds.
+- **The libretto drops apostrophes,** so "who're you? she'll say" is printed "whore you? shell say".
+- **A phrasebook with CR alone for line ends is ignored if it starts with a comment,** with exit 0.
+- **In an unquoted rumor, `--` as a dash ends the options.** `the baker -- yes him -- bought a hat -o x.wav`
+  sings "o x, wav", and replaces gossip.wav.
+
+### What was tried
+- The sound itself, in 1,900 WAVs of 19 rumors, on canals of every length. Each was as long as planned.
+  None reached full scale, the limiter touched at most 2.3% of a second, and the baker was always above
+  the water. Of 8,793 new high notes, a pitch tracker put 8,544 within 1.5 semitones of the plan. In the
+  other 249, the planned note's harmonics were stronger than those that an octave lower would add.
+  Two spectrograms show the trills, holds and cackle. Still, nobody has listened.
+- Over a million plans, of phrases from one syllable to 5.1 seconds. All were over within the minute and
+  passed five houses or more. In 9,500 rumors and seeds, fewer houses than usual never made a longer file.
+- Saving to a named pipe, a socket, a descriptor and the file that standard output goes to. A save that
+  fails partway keeps the old WAV and leaves nothing beside it, and a private file stays private.
+- Phrasebooks of 10,000 lines (0.01 s) and a million (1 s, 378 MB), and one cut off inside a letter.
+- Rumors that look like options, odd seeds and paths, text that isn't UTF-8, contractions, and names in
+  other Latin alphabets. "Þór" is read as "mior", much like the small capitals above.
