@@ -160,6 +160,42 @@ test "a phrasebook that is missing or isn't UTF-8 is reported" with scenarios {
   })
 }
 
+test "the sound isn't saved over the phrasebook" with scenarios {
+  with_tool(() => {
+    (name, out) =
+      each(("names.txt", "-o names.txt"), ("names.txt", "-o ./names.txt"), ("gossip.wav", ""))
+    write_file(name, "ho-TEL\n")
+    result = run_command("'the hotel is shut' --phrasebook {name} {out}")
+    expect result.exit_code == 2 and result.stdout == ""
+    expect result.stderr.contains("phrasebook")
+    expect scenarios.read_file(name) == "ho-TEL\n"
+  })
+}
+
+test "--beats saves nothing, so its -o may be the phrasebook" with scenarios {
+  with_tool(() => {
+    write_file("names.txt", "ho-TEL\n")
+    expect_beats("the hotel is shut", "--phrasebook names.txt -o names.txt", "the ho-TEL is SHUT")
+    expect scenarios.read_file("names.txt") == "ho-TEL\n"
+  })
+}
+
+test "any other fault is reported before a save over the phrasebook" with scenarios {
+  with_tool(() => {
+    (arguments, lines, message) = each(
+      ("hotel --houses 10", "ho-TEL", "--houses"),
+      ("?!", "ho-TEL", "at least one word"),
+      ("hotel --say Ho-tel", "ho-TEL", "isn't an entry"),
+      ("hotel", "Ho-tel", "line 1"),
+      ("hotel --say po-LICE", "ho-TEL", "no word left"),
+    )
+    write_file("names.txt", lines)
+    result = run_command("{arguments} --phrasebook names.txt -o names.txt")
+    expect result.exit_code == 2 and result.stderr.contains(message)
+    expect scenarios.read_file("names.txt") == lines
+  })
+}
+
 // Each paragraph is a command line, and then the libretto that the owner expects of it.
 const usual_canals: Str = embed "golden/houses.txt"
 
