@@ -33,6 +33,16 @@ Options is cli.Cli {
   say as "--say ENTRIES"
 }
 
+// The sound is never saved in a file that was read. A pipe or a device has nothing in it to lose.
+claim before io.save_or_print(out, _) {
+  every io.read_text(input, _) returned _ {
+    io.is_same_file(destination(out), input) returned false
+      or any io.stat(asked) returned stat { identical(asked, input) and stat?.kind != :file }
+  }
+}
+
+claim never uses files except [files.read, io.save_or_print]
+
 fn read_corrections(options: Options, rumor: Str) -> Corrections {
   var given = Corrections {}
   for say in options.say { given.said.append(corrections.parse_said(say.text())) }
@@ -69,6 +79,8 @@ fn save(story: Story, frames: FrameCount, path: Path?) {
     )
   })
 }
+
+fn destination(path: Path?) -> Path { path else "/dev/stdout" }
 
 // Standard output has many names, so this asks where the path leads.
 fn is_standard_output(path: Path?) -> Bool {
