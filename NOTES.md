@@ -1,7 +1,7 @@
 # Notes
 
 ## Open questions about the spec
-- Should `--houses` be allowed to make a race last over a minute? A wordy rumor can't pass nine houses in that time, and the ticket doesn't lift rule 4. So the minute wins: the rumor gets as many houses as fit, and a line on standard error says so.
+None.
 
 ## What must always hold
 1. Each retelling is the one before it on its bank with exactly one new exaggeration, big enough to hear. The rest of the tune and the rhythm stay, and a question stays a question.
