@@ -20,6 +20,7 @@ None.
 14. Without `--houses`, or with the number that it gets anyway, every rumor makes the very same file and libretto as it did before there was such an option.
 15. A canal of any length is a whole story: the mutter, the race, the cackle at the bridge and the baker. The voices come nearer all the way to the bridge.
 16. `--houses` never changes which words are raced, what the baker says or what `--beats` prints.
+17. Saving the sound never changes the phrasebook that it was made with.
 
 ## Other rules
 - A wordier rumor passes fewer houses, so that it still reaches the bridge in time. A short one passes nine on each bank, unless `--houses` asks for fewer.
@@ -46,5 +47,6 @@ None.
 - An entry's own word isn't written out: `Dr=DOC` doesn't match the title, and `40=FOR-ty` is malformed.
 - In `--say`, any white space parts two entries. The plain "," and "?" are dropped wherever they are, and don't part them. In a phrasebook they're malformed.
 - A phrasebook may have a byte-order mark and CR LF line ends. One that isn't UTF-8 can't be read.
-- Only the first fault is reported, in this order: a bad option such as `--houses 10`, no words, a malformed entry in `--say`, the phrasebook, an entry with no occurrence left.
+- Only the first fault is reported, in this order: a bad option such as `--houses 10`, no words, a malformed entry in `--say`, the phrasebook, an entry with no occurrence left, a rumor too long for a WAV, a save over the phrasebook.
+- `-o -` is refused too if standard output leads to the phrasebook. A pipe or a device, such as /dev/null, may be both, since it has nothing in it to lose.
 - `--beats` shows a rumor even if it's too long for a WAV.

@@ -87,7 +87,8 @@ Each covers every occurrence of its word, unless `--say` names that word. A late
 earlier one. Blank lines, lines that start with # and words that aren't in the rumor are passed over.
 
 The exit code is 2 for a malformed entry, or one in `--say` with no occurrence left to go to, and 1 if
-the phrasebook can't be read. A refusal prints nothing on standard output, and leaves any old WAV alone.
+the phrasebook can't be read. It's also 2 if the sound would be saved over the phrasebook, by any name
+or link. A refusal prints nothing on standard output, and leaves the phrasebook and any old WAV alone.
 
 ## Numbers, titles and &
 These make the very same sound and libretto as typing their words would.
@@ -116,7 +117,7 @@ There's no dictionary, so there are limits:
   Those get some wrong, such as "café" and "ninety's", which `--say` can put right.
 
 ## What's proved
-These hold for every sentence, seed, set of corrections and number of houses. All but the last are
+These hold for every sentence, seed, set of corrections and number of houses. All but the last two are
 about the plan of the race: its syllables, its cast, its retellings and their timetable.
 
 What goes into the plan and what's made from it are only tested: that the text is read as the right
@@ -161,6 +162,9 @@ that the timetable allows.
 - The WAV's header has the right sizes for the number of frames that it's given, the mixer gives
   exactly the length that it's asked for, and each frame takes four bytes. That the command gives
   them the same length is only tested.
+- The sound is only saved once the system has said that it's going to another file than the phrasebook,
+  or that the phrasebook isn't an ordinary file. No other file is written. That the system sees through
+  links and other names is only tested, and another program could still move a file in between.
 
 Levels aren't pitches. Each bank counts its high notes from its own register, and the two are an
 octave apart, which keeps the banks distinct. So a man's 294 Hz beats a woman's 466 Hz, because it's

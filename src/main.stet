@@ -88,6 +88,11 @@ fn is_standard_output(path: Path?) -> Bool {
   io.is_same_file(file, "/dev/stdout")
 }
 
+fn would_overwrite(path: Path?, input: cli.File?) -> Bool {
+  file = input else return false
+  io.is_same_file(destination(path), file.path()) and io.stat(file.path())?.kind == :file
+}
+
 fn main() -> u8 {
   options = cli.read<Options>("gossip") catch e { return cli.report(e) }
   rumor = options.words.join(" ")
@@ -114,6 +119,14 @@ fn main() -> u8 {
 
   path: Path? = if options.out is some(file) { file.path() } else { "gossip.wav" }
   is_piped = is_standard_output(path) catch e { return io.report(1, "gossip: {e}") }
+  is_over_phrasebook = would_overwrite(path, options.phrasebook) catch e {
+    return io.report(1, "gossip: {e}")
+  }
+
+  if is_over_phrasebook {
+    return cli.report(cli.invalid("gossip", "the sound would be saved over the phrasebook"))
+  }
+
   save(story, frames, path) catch e { return io.report(1, "gossip: {e}") }
 
   // The libretto mustn't end up inside a WAV that's being piped.
