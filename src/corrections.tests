@@ -3,7 +3,7 @@ import ./libretto
 import ./reading
 import ./rumors { Rumor }
 import ./stories { Story }
-import ./syllables { Syllable }
+import ./syllables { Spelling, Syllable, Vowel }
 
 fn saying(line: Str) -> Corrections { Corrections { said: parse_said(line) } }
 
@@ -101,6 +101,45 @@ test "a beat has the vowel that its own letters suggest" {
   expected = reading.read(rhyme)[0]
   expect (corrected.vowel, corrected.glide) == (expected.vowel, expected.glide)
   expect corrected.spelling.text() == beat.lower_ascii()
+}
+
+// All that the sound is made from, when a word is given these beats.
+fn sound_of(beats: Str) -> List<Syllable> {
+  spelling = Spelling { before: "", vowels: "a", after: "" }
+  reading.read("name", saying("name={beats}")).map(syllable => Syllable { ..syllable, spelling })
+}
+
+test "a pronouncing guide's respellings have the vowels that it means" {
+  (respelled, plain) = each(
+    ("ROH-za", "RO-za"),
+    ("JOHN", "JO"),
+    ("jo-VAH-nee", "jo-VAR-nee"),
+    ("EYE-van", "IGH-van"),
+    ("EYEN-stine", "INE-stine"),
+    ("eye-REEN", "uy-REEN"),
+    ("igh-REEN", "uy-REEN"),
+    ("HYOO", "HOO"),
+    ("KYAH-ra", "KAR-ra"),
+  )
+  expect sound_of(respelled) == sound_of(plain)
+}
+
+test "those letters are read as usual where they aren't the whole vowel, or lack its stress" {
+  (respelled, plain) = each(
+    ("OOH", "OO"),
+    ("YEAH", "YEE"),
+    ("EIGHT", "AY"),
+    ("BYE", "BY"),
+    ("KYIV", "KIV"),
+    ("HAN-nah", "HAN-nuh"),
+    ("roh-ZET", "ro-ZET"),
+  )
+  expect sound_of(respelled) == sound_of(plain)
+}
+
+test "an uncorrected word keeps its vowel, even with an entry that agrees" {
+  (word, vowel) = each(("JOHN", Vowel.aw), ("SHAH", Vowel.a), ("EYE", Vowel.eh), ("RYAN", Vowel.ih))
+  expect reading.read(word, saying(each("", word))).map(syllable => syllable.vowel) == [vowel]
 }
 
 test "an entry that agrees with the guess keeps the guess's vowels" {

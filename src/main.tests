@@ -198,13 +198,20 @@ test "any other fault is reported before a save over the phrasebook" with scenar
 
 // Each paragraph is a command line, and then the libretto that the owner expects of it.
 const usual_canals: Str = embed "golden/houses.txt"
+const spellings: Str = embed "golden/spellings.txt"
+
+fn expect_librettos(paragraphs: Str) {
+  paragraph = each(paragraphs.split_text("\n\n").map(text => copy text))
+  (command, some(expected)) = paragraph.cut('\n') else panic("no libretto")
+  expect run_command(command) == CommandResult { exit_code: 0, stdout: "{expected.trim_end()}\n" }
+}
+
+test "the owner's spellings have the owner's librettos" with scenarios {
+  with_tool(() => expect_librettos(spellings))
+}
 
 test "asking for the houses that a rumor gets anyway keeps its libretto" with scenarios {
-  with_tool(() => {
-    paragraph = each(usual_canals.split_text("\n\n").map(text => copy text))
-    (command, some(expected)) = paragraph.cut('\n') else panic("no libretto")
-    expect run_command(command) == CommandResult { exit_code: 0, stdout: "{expected.trim_end()}\n" }
-  })
+  with_tool(() => expect_librettos(usual_canals))
 }
 
 test "three houses make a whole story in under 35 seconds" with scenarios {
