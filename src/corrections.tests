@@ -137,6 +137,58 @@ test "those letters are read as usual where they aren't the whole vowel, or lack
   expect sound_of(respelled) == sound_of(plain)
 }
 
+// README.md's spelling of each vowel, and the others that it promises. `marked` is the letters that
+// the libretto's marks follow.
+table Key | letters: Str | marked: Str | sounds: (Vowel, Vowel) | needs_stress: Bool {
+  hat     | "at"         | "a"         | (:a, :a)               | true
+  car     | "ar"         | "a"         | (:ah, :ah)             | false
+  spa     | "ah"         | "a"         | (:ah, :ah)             | true
+  day     | "ay"         | "ay"        | (:eh, :ee)             | false
+  saw     | "aw"         | "aw"        | (:aw, :aw)             | false
+  bed     | "eh"         | "e"         | (:eh, :eh)             | true
+  see     | "ee"         | "ee"        | (:ee, :ee)             | false
+  her     | "er"         | "e"         | (:er, :er)             | false
+  hid     | "ih"         | "i"         | (:ih, :ih)             | false
+  high    | "igh"        | "i"         | (:ah, :ee)             | false
+  eye     | "eye"        | "eye"       | (:ah, :ee)             | false
+  go      | "oh"         | "o"         | (:oh, :oo)             | true
+  goat    | "oa"         | "oa"        | (:oh, :oo)             | false
+  too     | "oo"         | "oo"        | (:oo, :oo)             | false
+  cow     | "ow"         | "ow"        | (:ah, :oo)             | false
+  boy     | "oy"         | "oy"        | (:aw, :ee)             | false
+  cup     | "uh"         | "u"         | (:uh, :uh)             | false
+}
+
+const consonants: List<Text> = [
+  "", "b", "c", "d", "f", "g", "h", "j", "k", "l", "m", "n", "p", "r", "s", "t", "v", "x", "z",
+  "ch", "ng", "sh", "st", "th",
+]
+
+fn sung(beat: Str, is_stressed: Bool) -> Syllable {
+  typed = if is_stressed { beat.upper_ascii() } else { beat.lower_ascii() }
+  reading.read("name", saying("name=la-{typed}"))[1]
+}
+
+test "each vowel's spelling gives that vowel, whatever consonants are around it" {
+  (key, is_stressed) = (each(Key.all), each(true, false))
+  if key.needs_stress and not is_stressed { return }
+
+  var starts = consonants + ["w", "y", "qu"]
+  if key.letters[0] is 'a' | 'o' | 'u' { starts += consonants.map(start => "{start}y") }
+  for start in starts {
+    for end in consonants {
+      beat = "{start}{key.letters}{end}"
+      Syllable { spelling, vowel, glide, .. } = sung(beat, is_stressed)
+      expect (beat, (vowel, glide)) == (beat, key.sounds)
+      expect spelling.before + spelling.vowels == "{start}{key.marked}"
+    }
+  }
+}
+
+test "the key spells every vowel that a voice has" {
+  expect Vowel.all.all(vowel => Key.all.any(key => key.sounds.0 == vowel))
+}
+
 test "an uncorrected word keeps its vowel, even with an entry that agrees" {
   (word, vowel) = each(("JOHN", Vowel.aw), ("SHAH", Vowel.a), ("EYE", Vowel.eh), ("RYAN", Vowel.ih))
   expect reading.read(word, saying(each("", word))).map(syllable => syllable.vowel) == [vowel]
