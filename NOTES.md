@@ -44,6 +44,7 @@ None.
 - The vowel signs of scripts such as Hindi and Thai aren't accents, so राम and रोम are different words to an entry. The optional vowel points of Hebrew and Arabic are accents.
 - A word in n't with no vowel, such as "dn't", has no letters on its second beat in the libretto. `--beats` shows it as `D-nt`, so that it can be given back.
 - A beat may be typed in any typeface, or with letters that are read as a to z, such as ß and æ.
+- In a beat, OH, AH, EYE and IGH have a pronouncing guide's vowels only where they're the whole vowel. So they do in `JOHN` and `EYEN`, and not in `OOH`, `YEAH`, `EIGHT` or `BYE`. The libretto's marks follow the vowel letters, and come before an h or a gh.
 - An entry's own word isn't written out: `Dr=DOC` doesn't match the title, and `40=FOR-ty` is malformed.
 - In `--say`, any white space parts two entries. The plain "," and "?" are dropped wherever they are, and don't part them. In a phrasebook they're malformed.
 - A phrasebook may have a byte-order mark and CR LF line ends. One that isn't UTF-8 can't be read.

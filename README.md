@@ -67,15 +67,32 @@ An entry is a word written that way, as in `ho-TEL`, or respelled, as in `Siobha
 another script is always respelled: `мария=ma-REE-a`.
 - A beat is letters from a to z, all capitals if it's stressed and all lower case if not. Any number
   may be stressed, even none.
-- Each beat is one syllable, with the vowel that its own letters suggest, so `cafe=ca-FAY` ends like
-  "day". If they suggest several, it has the first, as in `LEAGUE`, except that the i of `MIL-lion`
-  only leads into the o. An entry that agrees with the guess changes nothing, vowels included.
+- Each beat is one syllable, with the vowel that its own letters spell, so `cafe=ca-FAY` ends like
+  "day". If they spell several, it has the first, as in `LEAGUE`. But the i of `MIL-lion` only leads
+  into the o, and so does a y between a consonant and a, o or u, as in `Hugh=HYOO`.
+- An entry that agrees with the guess changes nothing, vowels included. So `JOHN` leaves "John" alone.
 - An entry matches a whole word, whatever its case, accents, typeface or apostrophes. Numbers, titles
   and & go by their words, so `for-TY` corrects 40. A hyphen in the rumor parts two words.
 - `--say` ignores commas and question marks, so you can paste the whole line and mend one word.
   Several `--say` options join in order. A word's entries go to its occurrences in order, and the last
   covers any that remain, so `SHE she` stresses only the first "she". Linux allows 128 KB in one
   argument, so a line of over an hour of talk may need several.
+
+These spellings work for each vowel, with consonants before or after them. Any other is a guess, by the
+rules of thumb for English.
+
+| As in | Write | As in | Write |
+|-|-|-|-|
+| hat | `AT`, if stressed | high | `IGH` or `EYE` |
+| car | `AR`, or `AH` if stressed | go | `OA`, or `OH` if stressed |
+| day | `AY` | saw | `AW` |
+| bed | `EH`, if stressed | too | `OO` |
+| see | `EE` | cow | `OW` |
+| her | `ER` | boy | `OY` |
+| hid | `IH` | cup | `UH` |
+
+Without stress, `at`, `ah` and `eh` are all as in "cup". A w or a y straight after a spelling may change
+its vowel.
 
 `--phrasebook FILE` holds your regular names, in UTF-8, one entry a line:
 
@@ -199,6 +216,8 @@ whatever is over 70% of it.
 - Every word that a number can turn into has its true beats and stress, and so do English's words in
   n't. Other spellings have only examples.
 - Generated text with no number, title or & stays as it was typed, and so keeps its cast and race.
+- Each spelling in the table of vowels gives its vowel, with any of about 25 consonants and pairs on
+  either side.
 - What `--beats` shows for a word reads back as an entry for it, in generated text and for the letters
   and marks of every script. Entries go to the same occurrences as in a slow model.
 

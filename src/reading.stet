@@ -190,7 +190,8 @@ fn guess(word: Word) -> List<Syllable> {
     // Stress alternates outward from the accent, but doesn't fall again on a word's last syllable.
     is_stressed = accent is some(main) and (at == main or ((at - main) % 2 == 0 and not is_last))
     ending: Ending = if is_last { word.ending } else { :nothing }
-    read_syllable(spelling, letters[nuclei[at].end..], is_stressed, ending)
+    sounds = pronounce(spelling.vowels, letters[nuclei[at].end..], is_stressed)
+    read_syllable(spelling, sounds, is_stressed, ending)
   })
 }
 
@@ -206,21 +207,31 @@ fn read_entry(entry: Entry, word_ending: Ending) -> List<Syllable> {
     }
 
     ending: Ending = if at == entry.beats.size - 1 { word_ending } else { :nothing }
-    read_syllable(spelling, spelling.after, is_stressed, ending)
+    read_syllable(spelling, pronounce_beat(spelling, is_stressed), is_stressed, ending)
   })
 }
 
-// A beat is sung on its first vowel, as in "league", but the i of "-lion" only leads into the o.
+// A beat is sung on its first vowel, as in "league". But the i of "-lion" and the y of "hyoo" only
+// lead into the next, and the "eye" of "eyen" is all one vowel.
 fn main_nucleus(beat: Str) -> Nucleus {
   nuclei = find_nuclei(beat)
   first = nuclei[0]
+  if beat[first.start..first.end].first_bytes(2) is "ya" | "yo" | "yu" {
+    return Nucleus { ..first, start: first.start + 1 }
+  }
+
   next = nuclei.get(1) else return first
+  if beat[first.start..next.end] == "eye" { return Nucleus { ..first, end: next.end } }
   if beat[first.start..next.start] == "i" { next } else { first }
 }
 
-// `rest` is the letters that follow its vowels.
-fn read_syllable(spelling: Spelling, rest: Str, is_stressed: Bool, ending: Ending) -> Syllable {
-  (vowel, glide) = pronounce(spelling.vowels, rest, is_stressed)
+fn read_syllable(
+  spelling: Spelling,
+  sounds: (Vowel, Vowel),
+  is_stressed: Bool,
+  ending: Ending,
+) -> Syllable {
+  (vowel, glide) = sounds
   Syllable {
     spelling,
     onset: onset(spelling.before),
@@ -334,6 +345,17 @@ fn onset(consonants: Str) -> Onset {
     'w' => :round
     'f' | 'h' | 's' => :breath
     else => :tongue
+  }
+}
+
+// Pronouncing guides have a few spellings of their own, which only count in an entry.
+fn pronounce_beat(beat: Spelling, is_stressed: Bool) -> (Vowel, Vowel) {
+  match beat.vowels {
+    "o" if is_stressed and beat.after.starts_with("h") => (:oh, :oo)
+    "a" if is_stressed and beat.after.starts_with("h") => (:ah, :ah)
+    "i" if beat.after.starts_with("gh") => (:ah, :ee)
+    "eye" => (:ah, :ee)
+    else => pronounce(beat.vowels, beat.after, is_stressed)
   }
 }
 
