@@ -189,8 +189,20 @@ test "the key spells every vowel that a voice has" {
   expect Vowel.all.all(vowel => Key.all.any(key => key.sounds.0 == vowel))
 }
 
+test "a y with no other vowel in its beat is the vowel" {
+  (lone, plain) =
+    each(("VER-y", "VER-ee"), ("CIT-y", "CIT-ee"), ("MAR-ys", "MAR-ees"), ("Y", "IGH"))
+  expect sound_of(lone) == sound_of(plain)
+}
+
 test "an uncorrected word keeps its vowel, even with an entry that agrees" {
-  (word, vowel) = each(("JOHN", Vowel.aw), ("SHAH", Vowel.a), ("EYE", Vowel.eh), ("RYAN", Vowel.ih))
+  (word, vowel) = each(
+    ("JOHN", Vowel.aw),
+    ("SHAH", Vowel.a),
+    ("EYE", Vowel.eh),
+    ("RYAN", Vowel.ih),
+    ("Y", Vowel.uh),
+  )
   expect reading.read(word, saying(each("", word))).map(syllable => syllable.vowel) == [vowel]
 }
 

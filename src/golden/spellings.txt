@@ -43,3 +43,26 @@
 0:50  right  the gondolier, brassy    higher   ^^^EYEEE~~~~~van ^^^^SAWWWW ^^^^^^HYOO~~~~ kiss kyaaaaaa~hra
 0:56  left   the fishwife             cackles  (first to the bridge)
 1:00         the baker, very small             eyevan saw hyoo kiss kyahra
+
+very --say VER-y
+0:01         a passerby               mutters  very
+0:02  left   Nonno Momolo, ancient    higher   ^VERy
+0:03  right  the fishwife, gravelly   higher   ^^VERy
+0:04  left   the notary, nasal        longer   ^VEERy
+0:05  right  Zia Bice, reedy          longer   ^^VEEERy
+0:06  left   poor Alvise, tearful     trill    ^VEERy~
+0:07  right  the diva, brassy         trill    ^^VEEE~~Ry
+0:08  left   Don Piero, hooting       higher   ^^^VEERy~
+0:09  right  Marietta, breathless     longer   ^^VEEE~~Ryyyy
+0:12  left   the coalman, gravelly    longer   ^^^VEERyyyyy~
+0:13  right  Siora Lucrezia, booming  trill    ^^VEEE~~~Ryyyy
+0:16  left   Zanetto, reedy           trill    ^^^VEE~~~~Ryyyyy~
+0:17  right  Nonna Orsola, ancient    higher   ^^VEEE~~~R^^^^YYYY
+0:20  right  the contessa, nasal      trill    ^^VEEE~~~~~R^^^^YYYY
+0:20  left   the gondolier, brassy    higher   ^^^VEE~~~~R^^^^^YYYYY~
+0:25  right  the widow Zen, tearful   higher   ^^VEEE~~~~~R^^^^^^YYYY
+0:25  left   the postman, breathless  trill    ^^^VEE~~~~~~R^^^^^YYYYY~
+0:29  right  the abbess, hooting      longer   ^^VEEEEEE~~~~~R^^^^^^YYYY
+0:29  left   the admiral, booming     longer   ^^^VEEEEEEE~~~~~~R^^^^^YYYYY~
+0:34  right  the abbess               cackles  (first to the bridge)
+0:39         the baker, very small             very
