@@ -189,6 +189,18 @@ test "the key spells every vowel that a voice has" {
   expect Vowel.all.all(vowel => Key.all.any(key => key.sounds.0 == vowel))
 }
 
+test "a beat's only vowel letter is its vowel, and needs no consonant before it" {
+  (letter, is_stressed) = (each("a", "e", "i", "o", "u", "y"), each(true, false))
+  for first in consonants {
+    for second in consonants {
+      ending = "{letter}{first}{second}"
+      led = sung("r{ending}", is_stressed)
+      spelling = Spelling { before: "", vowels: letter, after: first + second }
+      expect sung(ending, is_stressed) == Syllable { ..led, spelling, onset: :open }
+    }
+  }
+}
+
 test "a y with no other vowel in its beat is the vowel" {
   (lone, plain) =
     each(("VER-y", "VER-ee"), ("CIT-y", "CIT-ee"), ("MAR-ys", "MAR-ees"), ("Y", "IGH"))
