@@ -69,7 +69,8 @@ another script is always respelled: `мария=ma-REE-a`.
   may be stressed, even none.
 - Each beat is one syllable, with the vowel that its own letters spell, so `cafe=ca-FAY` ends like
   "day". If they spell several, it has the first, as in `LEAGUE`. But the i of `MIL-lion` only leads
-  into the o, and so does a y between a consonant and a, o or u, as in `Hugh=HYOO`.
+  into the o, and so does a y between a consonant and a, o or u, as in `Hugh=HYOO`. A y with no
+  other vowel in its beat is the vowel, as in `VER-y`.
 - An entry that agrees with the guess changes nothing, vowels included. So `JOHN` leaves "John" alone.
 - An entry matches a whole word, whatever its case, accents, typeface or apostrophes. Numbers, titles
   and & go by their words, so `for-TY` corrects 40. A hyphen in the rumor parts two words.

@@ -216,6 +216,9 @@ fn read_entry(entry: Entry, word_ending: Ending) -> List<Syllable> {
 fn main_nucleus(beat: Str) -> Nucleus {
   nuclei = find_nuclei(beat)
   first = nuclei[0]
+
+  // A y that starts a beat is a consonant, unless there's no other vowel.
+  if first.start == first.end and beat.starts_with("y") { return Nucleus { start: 0, end: 1 } }
   if beat[first.start..first.end].first_bytes(2) is "ya" | "yo" | "yu" {
     return Nucleus { ..first, start: first.start + 1 }
   }
