@@ -21,6 +21,12 @@ test "accents, typefaces and apostrophes are ignored" {
   expect rewritten("МАРИЯ=ma-REE-a") == "мария=ma-REE-a"
 }
 
+test "in a beat, small capitals are lower case, and circled letters have their own case" {
+  expect rewritten(each("ʜᴏ-TEL", "ⓗⓞ-ⓉⒺⓁ", "ʜᴏᴛᴇʟ=ho-TEL", "Ⓗⓞⓣⓔⓛ=ʜⓞ-TⒺL")) == "ho-TEL"
+  expect rewritten("ʜᴏ-ᴛᴇʟ") == "ho-tel"
+  expect rewritten(each("ho-Tᴇʟ", "ho-Ⓣⓔⓛ")) is none
+}
+
 test "anything else is malformed" {
   malformed = """
     ho--TEL Ho-tel ho-TEL2 =TEL hotel= -TEL ho- - = ' ho-'-TEL '=TEL a=b=c a==b ho-tel=ho-TEL

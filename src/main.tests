@@ -65,6 +65,23 @@ test "--beats shows what --say corrects, and several of those join in order" wit
   })
 }
 
+test "small capitals and circled letters are read as plain ones" with scenarios {
+  with_tool(() => {
+    expect_beats("ᴛʜᴇ ʙᴀᴋᴇʀ ʙᴏᴜɢʜᴛ ᴀ ɴᴇᴡ ʜᴀᴛ", "", "the BA-ker BOUGHT a NEW HAT")
+    expect_beats("the baker bought a new ⓗⓐⓣ", "", "the BA-ker BOUGHT a NEW HAT")
+    expect_beats(
+      "ᴛʜᴇ ꞯᴜɪᴄᴋ ʙʀᴏᴡɴ ꜰᴏx ᴊᴜᴍᴘꜱ ᴏᴠᴇʀ ᴛʜᴇ ʟᴀᴢʏ ᴅᴏɢ",
+      "",
+      "the QUICK BROWN FOX JUMPS O-ver the LA-zy DOG",
+    )
+    expect_beats(
+      "the ᴘᴏʟɪᴄᴇ came to the Ⓗⓞⓣⓔⓛ, ⓓⓘⓓⓝ'ⓣ they?",
+      `--say "po-LICE ho-TEL"`,
+      "the po-LICE CAME to the ho-TEL, DI-dnt they?",
+    )
+  })
+}
+
 test "the uncorrected line, given back, makes the uncorrected libretto" with scenarios {
   with_tool(() => {
     rumor = `"Mr. Rossi is very quiet, isn't he?"`

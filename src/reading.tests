@@ -103,6 +103,17 @@ test "no picture or invisible character is said" {
   }
 }
 
+test "other enclosed letters and digits aren't said" {
+  for code in 0x2460..0x1_f200 {
+    if code is not 0x2460..=0x24b5 | 0x24ea..=0x24ff | 0x3200..=0x32ff | 0x1_f100..=0x1_f1ff {
+      continue
+    }
+
+    c = Char.of(u32(code)) else continue
+    expect scansion("{c}") == ""
+  }
+}
+
 test "digits, accents, other scripts and words with no vowel all have a rhythm" {
   expect scansion("27 cats") == "TWEN-ty SE-ven CATS."
   expect scansion("Niccolò") == "nic-CO-lo."
