@@ -1,3 +1,4 @@
+import ./corrections
 import ./rumors { Rumor }
 
 // Shows the syllables with hyphens between them, and the stressed ones in capitals.
@@ -88,6 +89,33 @@ test "a rumor reads the same in any typeface, and with invisible joiners" (rumor
   a = each('a', 'ａ', '𝐚', '𝒂', '𝓪', '𝔞', '𝕒', '𝗮', '𝚊')
   joiner = each("", "\u{ad}", "\u{200c}", "\u{200d}", "\u{2060}", "\u{feff}")
   expect read(restyle(plain, a, joiner)) == read(plain)
+}
+
+// Each has a to z, and then A to Z if it has those.
+table Typeface   | letters: Str {
+  bold           | "𝐚𝐛𝐜𝐝𝐞𝐟𝐠𝐡𝐢𝐣𝐤𝐥𝐦𝐧𝐨𝐩𝐪𝐫𝐬𝐭𝐮𝐯𝐰𝐱𝐲𝐳𝐀𝐁𝐂𝐃𝐄𝐅𝐆𝐇𝐈𝐉𝐊𝐋𝐌𝐍𝐎𝐏𝐐𝐑𝐒𝐓𝐔𝐕𝐖𝐗𝐘𝐙"
+  small_capitals | "ᴀʙᴄᴅᴇꜰɢʜɪᴊᴋʟᴍɴᴏᴘꞯʀꜱᴛᴜᴠᴡxʏᴢ"
+  circled        | "ⓐⓑⓒⓓⓔⓕⓖⓗⓘⓙⓚⓛⓜⓝⓞⓟⓠⓡⓢⓣⓤⓥⓦⓧⓨⓩⒶⒷⒸⒹⒺⒻⒼⒽⒾⒿⓀⓁⓂⓃⓄⓅⓆⓇⓈⓉⓊⓋⓌⓍⓎⓏ"
+}
+
+fn Typeface.set(self, text: Str) -> Text {
+  plain = "abcdefghijklmnopqrstuvwxyzABCDEFGHIJKLMNOPQRSTUVWXYZ".char_list()
+  styled = @letters.char_list()
+  Text.from_chars(text.char_list().map(c => styled.get(plain.find(c) else return c) else c))
+}
+
+test "a typeface makes no difference to any word, title, ordinal or entry" (drawn: Rumor) {
+  pangram = "the quick brown fox jumps over the lazy dog"
+  rumor = "{Rumor { ..drawn, times: 1 }.typed()} {pangram} {pangram.upper_ascii()} "
+    + "Mrs. Zen's 21st cafe\u{301} isn't dr.Po's 4x4"
+  line = "ca-FE\u{301} Zen's=ZEN-zes x={pangram.replace(" ", "-")} po={pangram.upper_ascii().replace(" ", "-")}"
+  typeface = each(Typeface.all)
+  expect read(typeface.set(rumor)) == read(rumor)
+
+  given = Corrections { said: corrections.parse_said(line) }
+  styled = Corrections { said: corrections.parse_said(typeface.set(line)) }
+  expect read(typeface.set(rumor), given) == read(rumor, given)
+  expect read(rumor, styled) == read(rumor, given)
 }
 
 test "whatever is typed for an apostrophe is one" {
