@@ -14,20 +14,22 @@ None.
 8. Any rumor that a WAV can hold can be raced, and the baker says all of it.
 9. The line that `--beats` prints, given back as the only correction, makes the very same file and libretto as the corrections that printed it.
 10. Everyone says each word with just the beats and stress that `--beats` shows.
-11. With no corrections and no `--houses`, every rumor makes the same file as it did before there were any. An entry with just the beats and stress that a word gets uncorrected changes nothing, vowels included.
+11. With no corrections and no `--houses`, every rumor makes the same file as it did before there were any, unless it has small capitals or circled letters. An entry with just the beats and stress that a word gets uncorrected changes nothing, vowels included.
 12. For one rumor and seed, neither corrections nor `--houses` ever change who lives in which house.
 13. A refusal prints nothing on standard output, and leaves any old WAV alone. `--beats` writes no file.
-14. Without `--houses`, or with the number that it gets anyway, every rumor makes the very same file and libretto as it did before there was such an option.
+14. Without `--houses`, or with the number that it gets anyway, a rumor makes the very same file and libretto as it would if there were no such option.
 15. A canal of any length is a whole story: the mutter, the race, the cackle at the bridge and the baker. The voices come nearer all the way to the bridge.
 16. `--houses` never changes which words are raced, what the baker says or what `--beats` prints.
 17. Saving the sound never changes the phrasebook that it was made with.
+18. Small capitals, circled letters, and an entry's OH, AH, EYE, IGH or y change only the rumors that have them. Any other makes the very same WAV as it did before they were read.
 
 ## Other rules
 - A wordier rumor passes fewer houses, so that it still reaches the bridge in time. A short one passes nine on each bank, unless `--houses` asks for fewer.
 - `--houses` may ask for more than a rumor gets anyway. A length fits if one of 100 races along it is over within the minute. If it doesn't fit, the next shorter is tried, and the file is the same as if that had been asked for.
 - The banks take turns for the first fifth of the canal, and then overlap. The left bank speaks first, and wins a dead heat. The loser finishes the retelling that it's in, which counts from the bang of its shutter.
 - The shorter the canal, the more it helps to speak first. With two houses, the left bank nearly always wins.
-- Unless a word is corrected, its syllables come from rules of thumb for English spelling. Accents and typefaces, as in 𝐛𝐨𝐥𝐝, make no difference. Each letter of another script is one syllable. The libretto shows those letters as the nonsense that is sung.
+- Unless a word is corrected, its syllables come from rules of thumb for English spelling. Accents and typefaces, as in 𝐛𝐨𝐥𝐝, ꜱᴍᴀʟʟ ᴄᴀᴘɪᴛᴀʟꜱ and ⓒⓘⓡⓒⓛⓔⓓ, make no difference to them. Each letter of another script is one syllable. The libretto shows those letters as the nonsense that is sung.
+- Ⓜ is a letter, even where it's shown as an emoji. Other enclosed letters and digits, such as ⒜, 🅐 and ①, aren't said. Ʀ, Ɪ and raised small capitals such as ᶦ count as another script's letters.
 - A word that ends in n't has two beats, stressed on the first, except that ain't, aren't, can't, don't, shan't, weren't and won't have one. It needs its apostrophe, in any style.
 - A number up to 999,999,999 is said in words, with no "and". One that starts with a zero, or is larger, is read digit by digit. Any script's digits count.
 - Commas that group a number in threes are part of it, for as far from its start as they do so. "1,000,20" is "one thousand, twenty".
@@ -43,7 +45,7 @@ None.
 - The seed is 0 unless it's given, and the rumor's text is mixed into it, with its numbers, titles and "&" written out. The last speaker is the baker, whoever the rumor is about.
 - The vowel signs of scripts such as Hindi and Thai aren't accents, so राम and रोम are different words to an entry. The optional vowel points of Hebrew and Arabic are accents.
 - A word in n't with no vowel, such as "dn't", has no letters on its second beat in the libretto. `--beats` shows it as `D-nt`, so that it can be given back.
-- A beat may be typed in any typeface, or with letters that are read as a to z, such as ß and æ.
+- A beat may be typed in any typeface, or with letters that are read as a to z, such as ß and æ. Small capitals count as lower case.
 - In a beat, OH, AH, EYE and IGH have a pronouncing guide's vowels only where they're the whole vowel. So they do in `JOHN` and `EYEN`, and not in `OOH`, `YEAH`, `EIGHT` or `BYE`. The libretto's marks follow the vowel letters, and come before an h or a gh.
 - An entry's own word isn't written out: `Dr=DOC` doesn't match the title, and `40=FOR-ty` is malformed.
 - In `--say`, any white space parts two entries. The plain "," and "?" are dropped wherever they are, and don't part them. In a phrasebook they're malformed.

@@ -23,6 +23,8 @@ trill. If the sound goes to standard output, as with `-o -`, the libretto goes t
     0:53  left   the admiral              cackles  (first to the bridge)
     0:58         the baker, very small             the baker bought a new hat
 
+Pasted letters in 𝐛𝐨𝐥𝐝, ꜱᴍᴀʟʟ ᴄᴀᴘɪᴛᴀʟꜱ or ⓒⓘⓡⓒⓛⓔⓢ are read as plain ones.
+
 If a sentence takes over five seconds to say, the neighbors race only its juiciest stretch, cut
 between words wherever it can be, and the baker says all of it. The exit code is 2 for a rumor with no
 words or more than a WAV can hold (about 12 hours), and 1 if the file can't be saved.
@@ -66,7 +68,7 @@ length may change.
 An entry is a word written that way, as in `ho-TEL`, or respelled, as in `Siobhan=shi-VAWN`. A word in
 another script is always respelled: `мария=ma-REE-a`.
 - A beat is letters from a to z, all capitals if it's stressed and all lower case if not. Any number
-  may be stressed, even none.
+  may be stressed, even none. Small capitals count as lower case.
 - Each beat is one syllable, with the vowel that its own letters spell, so `cafe=ca-FAY` ends like
   "day". If they spell several, it has the first, as in `LEAGUE`. But the i of `MIL-lion` only leads
   into the o, and so does a y between a consonant and a, o or u, as in `Hugh=HYOO`. A y with no
@@ -217,6 +219,7 @@ whatever is over 70% of it.
 - Every word that a number can turn into has its true beats and stress, and so do English's words in
   n't. Other spellings have only examples.
 - Generated text with no number, title or & stays as it was typed, and so keeps its cast and race.
+- Bold, small capitals and circled letters are read as plain ones, in generated rumors and in entries.
 - Each spelling in the table of vowels gives its vowel, with any of about 25 consonants and pairs on
   either side.
 - What `--beats` shows for a word reads back as an entry for it, in generated text and for the letters

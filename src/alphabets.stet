@@ -7,13 +7,32 @@ const stand_ins: List<Text> = ["ka", "mi", "to", "lu", "na", "bo", "di", "ha", "
 
 const zero_width_space = '\u{200b}'
 
+// Unicode has no small capital x.
+const small_capitals = pair_up("ᴀʙᴄᴅᴇꜰɢʜɪᴊᴋʟᴍɴᴏᴘꞯʀꜱᴛᴜᴠᴡʏᴢ", "abcdefghijklmnopqrstuvwyz")
+
+// These other letters fold to small capitals, but aren't read as a to z.
+const look_alikes = pair_up("ʙɢʜɪʟɴʀᴜʏ", "𐞄𐞒𐞖ᶦᶫᶰƦᶸ𐞲")
+
+fn pair_up(from: Str, to: Str) -> Map<Char, Char> {
+  (keys, values) = (from.char_list(), to.char_list())
+  Map.of_pairs(List.filled_by(keys.size, at => (keys[at], values[at])))
+}
+
+fn translate(text: Str, pairs: Map<Char, Char>) -> Text {
+  if text.is_ascii() { return text }
+  Text.from_chars(text.char_list().map(c => pairs.get(c) else c))
+}
+
+// Unicode's normalization undoes every typeface but small capitals.
+pub fn without_typeface(typed: Str) -> Text { unicode.nfkc(translate(typed, small_capitals)) }
+
 // Returns a word as it's read, in plain a to z. Only words are folded, since that changes some
 // marks.
 pub fn spell(typed: Str) -> Text {
   claim result.is_ascii()
 
   var spelling = ""
-  for c in unicode.nfc(text_search.fold(unicode.nfkc(typed))).chars {
+  for c in unicode.nfc(text_search.fold(without_typeface(typed))).chars {
     if c is 'a'..='z' {
       spelling.push_char(c)
     } else if is_spoken_letter(c) {
@@ -28,12 +47,15 @@ pub fn spell(typed: Str) -> Text {
 // apostrophes. Its spelling won't do, since many letters share each stand-in.
 pub fn key(typed: Str) -> Text {
   var kept = List<Char>()
-  for c in unicode.nfc(text_search.fold(unicode.lower(unicode.nfkc(typed)))).chars {
+  for c in unicode.nfc(text_search.fold(unicode.lower(without_typeface(typed)))).chars {
     if is_spoken_letter(c) or (kept.last() is some(last) and is_sign_on(last, c)) { kept.push(c) }
   }
 
   // Going through capitals brings back a Greek word's final ς, which folding made a σ.
-  unicode.nfc(unicode.lower(unicode.upper(Text.from_chars(kept))))
+  folded = unicode.nfc(unicode.lower(unicode.upper(Text.from_chars(kept))))
+
+  // A small capital in a key would be read back as a plain letter.
+  translate(folded, look_alikes)
 }
 
 // A script's own marks, such as Hindi's vowel signs, tell its words apart. Accents have no script.
@@ -45,8 +67,9 @@ fn is_sign_on(letter: Char, c: Char) -> Bool {
 
 pub fn is_part_of_word(c: Char) -> Bool { is_spoken_letter(c) or is_silent_in_word(c) }
 
-// Unicode counts one emoji and a few blanks as letters.
+// Unicode counts one emoji and a few blanks as letters, and circled letters as symbols.
 pub fn is_spoken_letter(c: Char) -> Bool {
+  if c is 'Ⓐ'..='Ⓩ' | 'ⓐ'..='ⓩ' { return true }
   unicode.is_letter(c) and c != 'ℹ' and not unicode.is_default_ignorable(c)
 }
 

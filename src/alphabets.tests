@@ -15,3 +15,10 @@ test "words that differ in a vowel sign have different keys" {
   word = each("राम", "रोम", "रीमा", "มี", "มือ")
   expect key(word) == word
 }
+
+test "a letter that only folds to a small capital is still no letter from a to z" {
+  for c in "ƦꞮᶦᶫᶰᶸ𐞄𐞒𐞖𐞪𐞲".chars {
+    expect stand_ins.has(spell("{c}")) and not key("{c}").is_ascii()
+    expect key(key("{c}")) == key("{c}")
+  }
+}

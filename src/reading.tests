@@ -127,8 +127,13 @@ test "no picture or invisible character is said" {
   for code in 0..0x2_0000 {
     c = Char.of(u32(code)) else continue
     is_picture = ranges.chunks(2).any(range => range[0] <= code <= range[1])
+    if c == 'Ⓜ' { continue }  // It's a picture too, but is read as the circled letter.
     if is_picture or unicode.is_default_ignorable(c) { expect scansion("{c}") == "" }
   }
+}
+
+test "a circled M is a letter, even where it's shown as an emoji" {
+  expect scansion(each("Ⓜⓐⓡⓨ", "Ⓜ\u{fe0f}ⓐⓡⓨ")) == "MA-ry."
 }
 
 test "other enclosed letters and digits aren't said" {
