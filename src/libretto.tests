@@ -1,3 +1,4 @@
+import ./corrections { Corrections }
 import ./rumors { Rumor }
 
 test "each kind of exaggeration has its own mark" {
@@ -6,6 +7,27 @@ test "each kind of exaggeration has its own mark" {
   telling.flourishes[6] = Flourish { trill: 2 }
   expect spell(reading.read("the baker bought a new hat"), telling)
     == "the ^^BAAAAker bought a new ha~~t"
+}
+
+test "a beat that's just the nt of n't is held and trilled on its n" {
+  (word, entry, line) = each(
+    ("mayn't", "", "maynnn~t"),
+    ("dn't", "", "dnnn~t"),
+    ("didn't", "DID-nt", "didnnn~t"),
+    ("didn't", "", "diddd~nt"),
+    ("n't", "", "nttt~"),
+    ("a NT", "", "a nttt~"),
+  )
+  var telling = tellings.truth(2)
+  telling.flourishes[1] = Flourish { longer: 2, trill: 1 }
+  given = Corrections { said: corrections.parse_said(entry) }
+  expect spell(reading.read(word, given), telling) == line
+}
+
+test "the letters that are held don't change how n't sounds" {
+  (word, ends_in_hum) = each(("mayn't", true), ("dn't", false))
+  second = reading.read(word)[1]
+  expect (second.onset, second.vowel, second.ends_in_hum) == (:open, :uh, ends_in_hum)
 }
 
 test "the baker says all of a sentence that was too long to race" {

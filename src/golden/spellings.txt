@@ -66,3 +66,26 @@ very --say VER-y
 0:29  left   the admiral, booming     longer   ^^^VEEEEEEE~~~~~~R^^^^^YYYYY~
 0:34  right  the abbess               cackles  (first to the bridge)
 0:39         the baker, very small             very
+
+"mayn't"
+0:01         a passerby               mutters  maynt
+0:02  left   the widow Zen, tearful   longer   mayynt
+0:03  right  Zanetto, reedy           higher   ^MAYnt
+0:04  left   the abbess, hooting      higher   ^^MAYYnt
+0:05  right  the coalman, gravelly    trill    ^MAY~nt
+0:06  left   the contessa, nasal      trill    ^^MAYY~~nt
+0:07  right  the admiral, booming     trill    ^MAY~n~~~t
+0:08  left   Marietta, breathless     longer   ^^MAYY~~nnnt
+0:10  right  Nonno Momolo, ancient    longer   ^MAYYYY~n~~~t
+0:11  left   Zia Bice, reedy          higher   ^^^MAYY~~nnnt
+0:13  right  the gondolier, brassy    higher   ^^^^MAYYYY~n~~~t
+0:16  left   the fishwife, gravelly   trill    ^^^MAYY~~nnn~~~~t
+0:17  right  poor Alvise, tearful     longer   ^^^^MAYYYY~nnnnn~~~t
+0:21  left   Siora Lucrezia, booming  longer   ^^^MAYYYYYY~~nnn~~~~t
+0:21  right  Don Piero, hooting       higher   ^^^^^MAYYYY~nnnnn~~~t
+0:26  right  the notary, nasal        longer   ^^^^^MAYYYYYYY~nnnnn~~~t
+0:26  left   Nonna Orsola, ancient    trill    ^^^MAYYYYYY~~~~~nnn~~~~t
+0:32  right  the postman, breathless  trill    ^^^^^MAYYYYYYY~~~~~~nnnnn~~~t
+0:32  left   the diva, brassy         higher   ^^^MAYYYYYY~~~~~^^^^^^NNN~~~~T
+0:38  left   the diva                 cackles  (first to the bridge)
+0:42         the baker, very small             maynt
