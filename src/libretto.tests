@@ -1,5 +1,7 @@
+import ./banks { Side }
 import ./corrections { Corrections }
 import ./rumors { Rumor }
+import ./tellings { Exaggeration, Twist }
 
 test "each kind of exaggeration has its own mark" {
   var telling = tellings.truth(7)
@@ -22,6 +24,71 @@ test "a beat that's just the nt of n't is held and trilled on its n" {
   telling.flourishes[1] = Flourish { longer: 2, trill: 1 }
   given = Corrections { said: corrections.parse_said(entry) }
   expect spell(reading.read(word, given), telling) == line
+}
+
+// `after` has to be `before` with a mark of this kind for each level that was added, and no other.
+fn expect_marks(before: Str, after: Str, way: Exaggeration, levels: Int) {
+  added = (
+    after.count("^") - before.count("^"),
+    after.bytes.count(c => c.is_letter()) - before.bytes.count(c => c.is_letter()),
+    after.count("~") - before.count("~"),
+  )
+  expected = match way {
+    :higher => (levels, 0, 0)
+    :longer => (0, levels, 0)
+    :trill => (0, 0, levels)
+  }
+
+  expect levels > 0 and (after, added) == (after, expected)
+}
+
+// Every word of up to four of these letters, alone and before n't.
+fn short_words() -> List<Text> {
+  var stems: List<Text> = [""]
+  for _ in 0..4 {
+    stems = [""] + stems.flat_map(stem => "aeywdnt".char_list().map(c => "{c}{stem}"))
+  }
+
+  stems.flat_map(stem => [copy stem, "{stem}n't"])
+}
+
+test "a hold shows on every syllable of any short word, guessed or corrected" {
+  for word in short_words() {
+    shown = beats_line(word)
+    for entry in ["", shown.lower_ascii(), shown.upper_ascii()] {
+      phrase = reading.read(word, Corrections { said: corrections.parse_said(entry) })
+      for at in 0..phrase.size {
+        var telling = tellings.truth(phrase.size)
+        telling.flourishes[at].longer = 1
+        expect_marks(plain(phrase), spell(phrase, telling), :longer, 1)
+      }
+    }
+  }
+}
+
+test "each retelling's line is the one before it on its bank, with its new exaggeration" (
+  drawn: Rumor,
+  text: Text,
+  seed: Int,
+) {
+  story = stories.plan(each(drawn.typed(), "{text}n't"), seed) else panic("no story")
+  lines = write(story).lines().map(line => copy line)
+  for side in Side.all {
+    var previous = tellings.truth(story.phrase.size), before = plain(story.phrase)
+    printed =
+      lines.filter(line => line[6..].starts_with(side.name) and not line.contains("cackles"))
+    retellings = story.race.bank(side).retellings
+    expect printed.size == retellings.size
+    for house, retelling in retellings {
+      telling = retelling.telling
+      Twist { at, way } = telling.twist else panic("no twist")
+      after = printed[house].split_text("  ").last() else panic("no cells")
+      levels = telling.flourishes[at].level(way) - previous.flourishes[at].level(way)
+      expect_marks(before, after, way, levels)
+      previous = telling
+      before = after
+    }
+  }
 }
 
 test "the letters that are held don't change how n't sounds" {
