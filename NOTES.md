@@ -22,6 +22,7 @@ None.
 16. `--houses` never changes which words are raced, what the baker says or what `--beats` prints.
 17. Saving the sound never changes the phrasebook that it was made with.
 18. Small capitals, circled letters, and an entry's OH, AH, EYE, IGH or y change only the rumors that have them. Any other makes the very same WAV as it did before they were read.
+19. Every retelling's line in the libretto shows its new exaggeration, so it's never the same as the line before it on its bank.
 
 ## Other rules
 - A wordier rumor passes fewer houses, so that it still reaches the bridge in time. A short one passes nine on each bank, unless `--houses` asks for fewer.
@@ -44,7 +45,8 @@ None.
 - An exaggerated syllable is sung on a steady note, and doesn't fall as speech does. A question's rise comes after any hold and trill.
 - The seed is 0 unless it's given, and the rumor's text is mixed into it, with its numbers, titles and "&" written out. The last speaker is the baker, whoever the rumor is about.
 - The vowel signs of scripts such as Hindi and Thai aren't accents, so राम and रोम are different words to an entry. The optional vowel points of Hebrew and Arabic are accents.
-- A word in n't with no vowel, such as "dn't", has no letters on its second beat in the libretto. `--beats` shows it as `D-nt`, so that it can be given back.
+- A word in n't with no vowel, such as "dn't", has letters on both beats, in the libretto and in `--beats`: `D-nt`.
+- Where a beat of a word in n't is just "nt", guessed or corrected, the libretto repeats its n and puts a trill after the n. Any other beat with no vowel letter is marked at its end, or before its "nt", as in `diddd~nt`.
 - A beat may be typed in any typeface, or with letters that are read as a to z, such as ß and æ. Small capitals count as lower case.
 - In a beat, OH, AH, EYE and IGH have a pronouncing guide's vowels only where they're the whole vowel. So they do in `JOHN` and `EYEN`, and not in `OOH`, `YEAH`, `EIGHT` or `BYE`. The libretto's marks follow the vowel letters, and come before an h or a gh.
 - An entry's own word isn't written out: `Dr=DOC` doesn't match the title, and `40=FOR-ty` is malformed.

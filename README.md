@@ -199,6 +199,8 @@ whatever is over 70% of it.
 **Only tested, on generated rumors and seeds** (in the cues, before any sound is made):
 - Each neighbor sings the plan's pitches, holds and trills, on time and from their own bank, and just
   one thing grows from house to house. A question stays a question.
+- Each retelling's line in the libretto has more marks of its new kind than the one before it on its
+  bank, and as many of the other kinds.
 - A bank has one voice at a time, voices that overlap differ in timbre, and the winner is the one who
   cackles. Even the longest phrase passes five houses.
 - On a canal of any length, the winning bank's shutters get louder and echo less from house to house,

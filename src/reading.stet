@@ -78,19 +78,10 @@ pub fn Word.key(self) -> Text { alphabets.key(@typed) }
 pub fn Word.beats(self) -> List<Beat> { beats_of(read_word(self)) }
 
 fn beats_of(word: [Syllable]) -> List<Beat> {
-  beats = word.map(syllable => {
-    Beat { letters: syllable.spelling.text(), is_stressed: syllable.is_stressed }
+  word.map(syllable => Beat {
+    letters: syllable.spelling.text(),
+    is_stressed: syllable.is_stressed,
   })
-
-  // With no vowel, "dn't" has all its letters in its first syllable. But a beat needs some to be
-  // written.
-  if beats is [first, second] and second.letters.is_empty() {
-    start = first.letters.first_bytes(max(1, first.letters.size - 2))
-    rest = first.letters.trim_prefix(start)
-    return [Beat { ..first, letters: start }, Beat { ..second, letters: rest }]
-  }
-
-  beats
 }
 
 fn split_words(sentence: Str) -> List<Word> {
@@ -154,12 +145,12 @@ fn read_word(word: Word) -> List<Syllable> {
 
   guessed = guess(word)
   entry = word.correction else return guessed
-  if entry.beats == beats_of(guessed) { guessed } else { read_entry(entry, word.ending) }
+  if entry.beats == beats_of(guessed) { guessed } else { read_entry(entry, word) }
 }
 
 fn guess(word: Word) -> List<Syllable> {
   letters = word.letters
-  if scansions.get(letters) is some(entry) { return read_entry(entry, word.ending) }
+  if scansions.get(letters) is some(entry) { return read_entry(entry, word) }
 
   nuclei = if word.is_negative { find_negative_nuclei(letters) } else { find_nuclei(letters) }
   var spellings = List<Spelling>(), from = 0
@@ -183,7 +174,7 @@ fn guess(word: Word) -> List<Syllable> {
   }
 
   accent = if word.is_negative { some(0) } else { accented_syllable(letters, spellings) }
-  List.filled_by(spellings.size, at => {
+  guessed = List.filled_by(spellings.size, at => {
     spelling = spellings[at]
     is_last = at == spellings.size - 1
 
@@ -193,11 +184,32 @@ fn guess(word: Word) -> List<Syllable> {
     sounds = pronounce(spelling.vowels, letters[nuclei[at].end..], is_stressed)
     read_syllable(spelling, sounds, is_stressed, ending)
   })
+
+  if word.is_negative { hold_on_n(share_letters(guessed)) } else { guessed }
+}
+
+// With no vowel, "dn't" is sung with all its letters in its first syllable. But the second needs
+// some to be written.
+fn share_letters(take word: List<Syllable>) -> List<Syllable> {
+  if word.size != 2 or not word[1].spelling.text().is_empty() { return word }
+  letters = word[0].spelling.text()
+  start = letters.first_bytes(max(1, letters.size - 2))
+  word[0].spelling = Spelling { before: start, vowels: "", after: "" }
+  word[1].spelling = Spelling { before: letters.trim_prefix(start), vowels: "", after: "" }
+  word
+}
+
+// Where a syllable is just the "nt" of n't, the n stands for its vowel in the libretto.
+fn hold_on_n(word: [Syllable]) -> List<Syllable> {
+  word.map(syllable => {
+    if syllable.spelling.text() != "nt" { return syllable }
+    Syllable { ..syllable, spelling: Spelling { before: "", vowels: "n", after: "t" } }
+  })
 }
 
 // Each syllable sounds as it would by itself, so "LEV" is short and "NINE" is long.
-fn read_entry(entry: Entry, word_ending: Ending) -> List<Syllable> {
-  List.filled_by(entry.beats.size, at => {
+fn read_entry(entry: Entry, word: Word) -> List<Syllable> {
+  sung = List.filled_by(entry.beats.size, at => {
     Beat { letters, is_stressed } = entry.beats[at]
     Nucleus { start, end } = main_nucleus(letters)
     spelling = Spelling {
@@ -206,9 +218,11 @@ fn read_entry(entry: Entry, word_ending: Ending) -> List<Syllable> {
       after: letters[end..],
     }
 
-    ending: Ending = if at == entry.beats.size - 1 { word_ending } else { :nothing }
+    ending: Ending = if at == entry.beats.size - 1 { word.ending } else { :nothing }
     read_syllable(spelling, pronounce_beat(spelling, is_stressed), is_stressed, ending)
   })
+
+  if word.is_negative { hold_on_n(sung) } else { sung }
 }
 
 // A beat is sung on its first vowel, as in "league". But the i of "-lion" and the y of "hyoo" only
