@@ -23,7 +23,8 @@ trill. If the sound goes to standard output, as with `-o -`, the libretto goes t
     0:53  left   the admiral              cackles  (first to the bridge)
     0:58         the baker, very small             the baker bought a new hat
 
-Pasted letters in 𝐛𝐨𝐥𝐝, ꜱᴍᴀʟʟ ᴄᴀᴘɪᴛᴀʟꜱ or ⓒⓘⓡⓒⓛⓔⓢ are read as plain ones.
+Pasted letters in 𝐛𝐨𝐥𝐝, ꜱᴍᴀʟʟ ᴄᴀᴘɪᴛᴀʟꜱ or ⓒⓘⓡⓒⓛⓔⓢ are read as plain ones. Like any other change to the
+text, they get another cast and race.
 
 If a sentence takes over five seconds to say, the neighbors race only its juiciest stretch, cut
 between words wherever it can be, and the baker says all of it. The exit code is 2 for a rumor with no

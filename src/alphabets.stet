@@ -10,7 +10,7 @@ const zero_width_space = '\u{200b}'
 // Unicode has no small capital x.
 const small_capitals = pair_up("ᴀʙᴄᴅᴇꜰɢʜɪᴊᴋʟᴍɴᴏᴘꞯʀꜱᴛᴜᴠᴡʏᴢ", "abcdefghijklmnopqrstuvwyz")
 
-// These other letters fold to small capitals, but aren't read as a to z.
+// A few other letters fold to small capitals, but aren't read as a to z. A key has them like this.
 const look_alikes = pair_up("ʙɢʜɪʟɴʀᴜʏ", "𐞄𐞒𐞖ᶦᶫᶰƦᶸ𐞲")
 
 fn pair_up(from: Str, to: Str) -> Map<Char, Char> {
@@ -24,7 +24,7 @@ fn translate(text: Str, pairs: Map<Char, Char>) -> Text {
 }
 
 // Unicode's normalization undoes every typeface but small capitals.
-pub fn without_typeface(typed: Str) -> Text { unicode.nfkc(translate(typed, small_capitals)) }
+fn without_typeface(typed: Str) -> Text { unicode.nfkc(translate(typed, small_capitals)) }
 
 // Returns a word as it's read, in plain a to z. Only words are folded, since that changes some
 // marks.

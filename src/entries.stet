@@ -25,7 +25,7 @@ fn parse_word(typed: Str) -> Text? {
 
 fn parse_beat(typed: Str) -> Beat? {
   letters = try parse_word(typed)
-  plain = alphabets.without_typeface(typed)
+  plain = unicode.nfkc(typed)
   is_stressed = plain.chars.any(unicode.is_upper)
   if not letters.is_ascii() or (is_stressed and plain.chars.any(unicode.is_lower)) { return none }
   Beat { letters, is_stressed }
