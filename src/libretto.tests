@@ -71,12 +71,13 @@ test "each retelling's line is the one before it on its bank, with its new exagg
   text: Text,
   seed: Int,
 ) {
-  story = stories.plan(each(drawn.typed(), "{text}n't"), seed) else panic("no story")
+  story = stories.plan(each(drawn.typed(), "{text}n't", "cackles"), seed) else panic("no story")
   lines = write(story).lines().map(line => copy line)
   for side in Side.all {
     var previous = tellings.truth(story.phrase.size), before = plain(story.phrase)
-    printed =
-      lines.filter(line => line[6..].starts_with(side.name) and not line.contains("cackles"))
+    printed = lines.filter(
+      line => line[6..].starts_with(side.name) and not line.ends_with("(first to the bridge)")
+    )
     retellings = story.race.bank(side).retellings
     expect printed.size == retellings.size
     for house, retelling in retellings {
