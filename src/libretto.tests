@@ -113,16 +113,6 @@ test "the lines are in the order that they're heard" {
 
 expect clock(61_999) == "1:01"
 
-// Each paragraph is a rumor, and then the libretto that the owner expects of it.
-const librettos: Str = embed "golden/librettos.txt"
-
-test "the owner's rumors have the owner's librettos" {
-  for paragraph in librettos.split_text("\n\n") {
-    (rumor, some(expected)) = paragraph.cut('\n') else panic("no libretto")
-    expect write(stories.plan(rumor, 0) else panic("no story")).trim_end() == expected.trim_end()
-  }
-}
-
 fn beats_line(rumor: Str) -> Text { write_beats(reading.find_words(rumor)) }
 
 test "beats are shown for the words that are said, with their pauses and questions" {

@@ -1,4 +1,4 @@
-Mr. Rossi owes 27 ducats
+"Mr. Rossi owes 27 ducats"
 0:01         a passerby               mutters  mister rossi owes twenty seven ducats
 0:04  left   Nonno Momolo, ancient    trill    mister ro~ssi owes twenty seven ducats
 0:07  right  Marietta, breathless     trill    mister rossi owes twenty se~~ven ducats
@@ -19,7 +19,7 @@ Mr. Rossi owes 27 ducats
 0:52  left   Don Piero                cackles  (first to the bridge)
 0:58         the baker, very small             mister rossi owes twenty seven ducats
 
-Dr Bell & MRS. Zen paid 3.50
+"Dr Bell & MRS. Zen paid 3.50"
 0:01         a passerby               mutters  doctor bell and missus zen paid three point five zero
 0:04  left   Siora Lucrezia, booming  higher   ^DOCtor bell and missus zen paid three point five zero
 0:08  right  poor Alvise, tearful     longer   doctor beell and missus zen paid three point five zero
@@ -38,7 +38,7 @@ Dr Bell & MRS. Zen paid 3.50
 0:49  right  the notary               cackles  (first to the bridge)
 0:54         the baker, very small             doctor bell and missus zen paid three point five zero
 
-is it her 21st hat?
+"is it her 21st hat?"
 0:01         a passerby               mutters  is it her twenty first hat?
 0:03  left   Nonno Momolo, ancient    trill    is it her twenty first ha~t?
 0:05  right  Zia Bice, reedy          trill    is it her twenty first ha~~t?
@@ -61,7 +61,7 @@ is it her 21st hat?
 0:52  left   the gondolier            cackles  (first to the bridge)
 0:57         the baker, very small             is it her twenty first hat?
 
-he has 12,000 cats, 007 has 1,2.
+"he has 12,000 cats, 007 has 1,2."
 0:01         a passerby               mutters  he has twelve thousand cats, zero zero seven has one, two
 0:05  left   Nonna Orsola, ancient    longer   he has twelve thousand cats, zero zero seven has oone, two
 0:09  right  poor Alvise, tearful     higher   he has twelve thousand ^CATS, zero zero seven has one, two
@@ -78,7 +78,7 @@ he has 12,000 cats, 007 has 1,2.
 0:44  right  Nonno Momolo             cackles  (first to the bridge)
 0:49         the baker, very small             he has twelve thousand cats, zero zero seven has one, two
 
-the butcher and the candle maker were walking over the wooden bridge on Sunday morning with a basket of yellow peppers and a barrel of salted herring for the pretty daughter of the harbor master
+"the butcher and the candle maker were walking over the wooden bridge on Sunday morning with a basket of yellow peppers and a barrel of salted herring for the pretty daughter of the harbor master"
 0:01         a passerby               mutters  the butcher and the candle maker were walking over the wooden bridge on sunday morning with a basket
 0:06  left   the fishwife, gravelly   higher   the butcher and the ^CANdle maker were walking over the wooden bridge on sunday morning with a basket
 0:12  right  the gondolier, brassy    higher   the butcher and the candle maker were ^^WALking over the wooden bridge on sunday morning with a basket
@@ -93,7 +93,7 @@ the butcher and the candle maker were walking over the wooden bridge on Sunday m
 0:45  left   the diva                 cackles  (first to the bridge)
 0:50         the baker, very small             the butcher and the candle maker were walking over the wooden bridge on sunday morning with a basket of yellow peppers and a barrel of salted herring for the pretty daughter of the harbor master
 
-Tim hid his tall hat
+"Tim hid his tall hat"
 0:01         a passerby               mutters  tim hid his tall hat
 0:03  left   the admiral, booming     higher   tim hid his tall ^HAT
 0:04  right  Zia Bice, reedy          higher   tim hid his tall ^^HAT
@@ -116,7 +116,7 @@ Tim hid his tall hat
 0:52  left   Nonno Momolo             cackles  (first to the bridge)
 0:56         the baker, very small             tim hid his tall hat
 
-&
+"&"
 0:01         a passerby               mutters  and
 0:02  left   Siora Lucrezia, booming  longer   aand
 0:03  right  Zanetto, reedy           longer   aaand
