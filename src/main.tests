@@ -44,6 +44,15 @@ test "--beats prints one line, and writes no file" with scenarios {
   })
 }
 
+test "in an unquoted rumor, -- ends the options" with scenarios {
+  with_tool(() => {
+    expect run_command("--beats the 11th of 19 owes 90 million -- --say hat") == CommandResult {
+      exit_code: 0,
+      stdout: "the e-LEV-enth of NINE-teen OWES NINE-ty MIL-lion SAY HAT\n",
+    }
+  })
+}
+
 fn expect_beats(rumor: Str, options: Str, line: Str) {
   expect run_command("\"{rumor}\" --beats {options}")
     == CommandResult { exit_code: 0, stdout: "{line}\n" }
@@ -133,6 +142,28 @@ test "a phrasebook corrects the words that --say doesn't name" with scenarios {
   })
 }
 
+test "only the last phrasebook is read, and a name in it doesn't cover its 's" with scenarios {
+  with_tool(() => {
+    write_file("names.txt", "\u{feff}# Names\r\nSiobhan=shi-VAWN\r\nho-TEL\r\n")
+    expect_beats(
+      "Siobhan saw Siobhan's hotel",
+      "--phrasebook missing.txt --phrasebook names.txt",
+      "siobhan=shi-VAWN SAW SIO-bhans ho-TEL",
+    )
+  })
+}
+
+test "CR alone doesn't end a line of the phrasebook" with scenarios {
+  with_tool(() => {
+    write_file("names.txt", "# Names\rho-TEL\r")
+    expect_beats("hotel", "--phrasebook names.txt", "HO-tel")
+  })
+}
+
+test "a malformed entry in --say is reported before a missing phrasebook" with scenarios {
+  with_tool(() => expect_refusal("--say Ho-tel --phrasebook missing.txt", 2, "Ho-tel"))
+}
+
 test "a malformed line is refused, even if the rumor lacks its word" with scenarios {
   with_tool(() => {
     write_file("names.txt", "# Names\nho-TEL\nGiu-SEP-pe\n")
@@ -184,16 +215,23 @@ test "any other fault is reported before a save over the phrasebook" with scenar
   })
 }
 
-// Each paragraph is a command line, and then the libretto that the owner expects of it.
+// Each paragraph is a command line, and then the libretto that the owner expects of it. A line that
+// starts with "gossip:" is expected on standard error.
 const librettos: Str = embed "golden/librettos.txt"
 const given_back: Str = embed "golden/given_back.txt"
 const spellings: Str = embed "golden/spellings.txt"
 const usual_canals: Str = embed "golden/houses.txt"
+const other_canals: Str = embed "golden/other_canals.txt"
 
 fn expect_librettos(paragraphs: Str) {
   paragraph = each(paragraphs.split_text("\n\n").map(text => copy text))
-  (command, some(expected)) = paragraph.cut('\n') else panic("no libretto")
-  expect run_command(command) == CommandResult { exit_code: 0, stdout: "{expected.trim_end()}\n" }
+  (command, some(printed)) = paragraph.cut('\n') else panic("no libretto")
+  lines = printed.lines().map(line => "{line}\n")
+  expect run_command(command) == CommandResult {
+    exit_code: 0,
+    stdout: lines.filter(line => not line.starts_with("gossip:")).join(""),
+    stderr: lines.filter(line => line.starts_with("gossip:")).join(""),
+  }
 }
 
 test "the owner's rumors have the owner's librettos" with scenarios {
@@ -210,6 +248,10 @@ test "the owner's spellings have the owner's librettos" with scenarios {
 
 test "asking for the houses that a rumor gets anyway keeps its libretto" with scenarios {
   with_tool(() => expect_librettos(usual_canals))
+}
+
+test "asking for other numbers of houses gives the owner's librettos" with scenarios {
+  with_tool(() => expect_librettos(other_canals))
 }
 
 test "three houses make a whole story in under 35 seconds" with scenarios {
