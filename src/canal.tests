@@ -1,5 +1,6 @@
 import ./cast
 import ./ears
+import ./helpers { story_of }
 import ./score
 import ./stories { Story }
 import ./syllables { Vowel }
@@ -64,7 +65,7 @@ fn Split.expect_heard(self, ear: Side, from_ms: Int, to_ms: Int) {
 
 fn each_story() -> Story {
   (rumor, seed) = each(("the baker bought a new hat", 0), ("hat", 1))
-  stories.plan(rumor, seed) else panic("no story")
+  story_of(rumor, seed)
 }
 
 test "each shutter is heard over the race" {

@@ -1,15 +1,8 @@
 import ./delivery
-import ./libretto
+import ./helpers { beats_line, saying, story_of }
 import ./reading
 import ./rumors { Rumor }
-import ./stories { Story }
 import ./syllables { Spelling, Syllable, Vowel }
-
-fn saying(line: Str) -> Corrections { Corrections { said: parse_said(line) } }
-
-fn beats_line(rumor: Str, given: Corrections) -> Text {
-  libretto.write_beats(reading.find_words(rumor, given))
-}
 
 test "a word's entries go to its occurrences in order, and the last covers the rest" {
   expect beats_line("she, she and she", saying("SHE she")) == "SHE, she and she"
@@ -76,7 +69,7 @@ test "numbers, titles and & go by their words" {
 }
 
 test "a word in another script goes by its own letters, and not by their stand-ins" {
-  expect beats_line("м ч di", Corrections {}) == "м=DI ч=DI DI"
+  expect beats_line("м ч di") == "м=DI ч=DI DI"
   expect beats_line("м ч di", saying("М=EM")) == "м=EM ч=DI DI"
   expect beats_line("м ч di", saying("di")) == "м=DI ч=DI di"
 }
@@ -227,11 +220,7 @@ test "an entry that agrees with the guess keeps the guess's vowels" {
 
 test "the uncorrected line, given back, changes nothing" (drawn: Rumor, text: Text) {
   rumor = each(drawn.typed(), text, "didn't didnt n't dn't Mr's Mrs. м ч di Þór ﷺ नमस्ते ΝΙΚΟΣ")
-  expect reading.read(rumor, saying(beats_line(rumor, Corrections {}))) == reading.read(rumor)
-}
-
-fn story_of(rumor: Str, seed: Int, given: Corrections) -> Story {
-  stories.plan(rumor, seed, given) else panic("no story")
+  expect reading.read(rumor, saying(beats_line(rumor))) == reading.read(rumor)
 }
 
 // Entries for the words that a Rumor is made of. Some agree with the guess.
@@ -252,8 +241,7 @@ table Mend  | typed: Str {
 fn mending(mends: [Mend]) -> Corrections { saying(mends.map(mend => mend.typed).join(" ")) }
 
 test "corrections never change the cast" (rumor: Rumor, seed: Int, mends: List<Mend>) {
-  expect story_of(rumor.typed(), seed, mending(mends)).cast
-    == story_of(rumor.typed(), seed, Corrections {}).cast
+  expect story_of(rumor.typed(), seed, mending(mends)).cast == story_of(rumor.typed(), seed).cast
 }
 
 // The sound and the libretto are made from the story alone.
@@ -290,7 +278,7 @@ test "everyone is given the beats and stress that are shown" (rumor: Rumor, mend
 }
 
 test "the five seconds and the juiciest stretch count the corrected beats" {
-  expect story_of("a ".repeat(30), 0, Corrections {}).phrase.size == 30
+  expect story_of("a ".repeat(30), 0).phrase.size == 30
   expect story_of("a ".repeat(30), 0, saying("A")).phrase.size == 20
   expect story_of("hat ".repeat(30), 0, saying("hat")).phrase.size == 30
 

@@ -1,5 +1,5 @@
 import ./banks { Side }
-import ./corrections { Corrections }
+import ./helpers { beats_line, saying, story_of }
 import ./rumors { Rumor }
 import ./tellings { Exaggeration, Twist }
 
@@ -22,8 +22,7 @@ test "a beat that's just the nt of n't is held and trilled on its n" {
   )
   var telling = tellings.truth(2)
   telling.flourishes[1] = Flourish { longer: 2, trill: 1 }
-  given = Corrections { said: corrections.parse_said(entry) }
-  expect spell(reading.read(word, given), telling) == line
+  expect spell(reading.read(word, saying(entry)), telling) == line
 }
 
 // `after` has to be `before` with a mark of this kind for each level that was added, and no other.
@@ -56,7 +55,7 @@ test "a hold shows on every syllable of any short word, guessed or corrected" {
   for word in short_words() {
     shown = beats_line(word)
     for entry in ["", shown.lower_ascii(), shown.upper_ascii()] {
-      phrase = reading.read(word, Corrections { said: corrections.parse_said(entry) })
+      phrase = reading.read(word, saying(entry))
       for at in 0..phrase.size {
         var telling = tellings.truth(phrase.size)
         telling.flourishes[at].longer = 1
@@ -71,7 +70,7 @@ test "each retelling's line is the one before it on its bank, with its new exagg
   text: Text,
   seed: Int,
 ) {
-  story = stories.plan(each(drawn.typed(), "{text}n't", "cackles"), seed) else panic("no story")
+  story = story_of(each(drawn.typed(), "{text}n't", "cackles"), seed)
   lines = write(story).lines().map(line => copy line)
   for side in Side.all {
     var previous = tellings.truth(story.phrase.size), before = plain(story.phrase)
@@ -100,20 +99,18 @@ test "the letters that are held don't change how n't sounds" {
 
 test "the baker says all of a sentence that was too long to race" {
   rumor = "the baker bought a new hat, ".repeat(5) + "did he?"
-  lines = write(stories.plan(rumor, 0) else panic("no story")).lines().map(line => copy line)
+  lines = write(story_of(rumor, 0)).lines().map(line => copy line)
   expect not lines[0].contains(rumor)
   expect lines[lines.size - 1].ends_with(rumor)
 }
 
 // With these seeds, the loser's shutter is open but the cackle comes before its first syllable.
 test "the lines are in the order that they're heard" {
-  story = stories.plan("hat", each(1215, 2942)) else panic("no story")
+  story = story_of("hat", each(1215, 2942))
   expect write(story).lines().map(line => copy line.first_bytes(4)).is_sorted()
 }
 
 expect clock(61_999) == "1:01"
-
-fn beats_line(rumor: Str) -> Text { write_beats(reading.find_words(rumor)) }
 
 test "beats are shown for the words that are said, with their pauses and questions" {
   expect beats_line("Mr. Rossi & 𝐍𝐢𝐜𝐜𝐨𝐥ò?! He's 40.") == "MIS-ter ROS-si and nic-CO-lo? HES FOR-ty"
@@ -124,6 +121,6 @@ test "both beats of a word in n't have letters, even if it has no vowel" {
 }
 
 test "the line of beats is the baker's, but for its hyphens and capitals" (rumor: Rumor) {
-  story = stories.plan(rumor.typed(), 0) else panic("no story")
+  story = story_of(rumor.typed(), 0)
   expect beats_line(rumor.typed()).lower_ascii().replace("-", "") == plain(story.sentence)
 }

@@ -3,6 +3,7 @@ import server/scenarios { CommandResult, read_file_bytes, run_command, write_fil
 import ./banks { Side }
 import ./delivery
 import ./ears
+import ./helpers { story_of }
 
 fn with_tool(scene: fn()) { scenarios.run(main, autostart: false, scene) }
 
@@ -309,7 +310,7 @@ fn listen(rumor: Str, seed: Int) -> (Story, List<List<F64>>) {
     F64(i16.wrap(saved.le16(44 + 4 * frame + 2 * Int(side)) else panic("half a frame"))) / 32_768.0
   }))
 
-  (stories.plan(rumor, seed) else panic("no story"), heard)
+  (story_of(rumor, seed), heard)
 }
 
 test "every high note of the plan is heard in the file, in its bank's ear" with scenarios {

@@ -1,4 +1,4 @@
-import ./corrections
+import ./helpers { saying }
 import ./rumors { Rumor }
 
 // Shows the syllables with hyphens between them, and the stressed ones in capitals.
@@ -112,8 +112,8 @@ test "a typeface makes no difference to any word, title, ordinal or entry" (draw
   typeface = each(Typeface.all)
   expect read(typeface.set(rumor)) == read(rumor)
 
-  given = Corrections { said: corrections.parse_said(line) }
-  styled = Corrections { said: corrections.parse_said(typeface.set(line)) }
+  given = saying(line)
+  styled = saying(typeface.set(line))
   expect read(typeface.set(rumor), given) == read(rumor, given)
   expect read(rumor, styled) == read(rumor, given)
 }

@@ -1,12 +1,8 @@
 import ./ears
+import ./helpers { story_of }
 import ./races { Houses }
 import ./rumors { Rumor, each_rumor }
-import ./stories
 import ./syllables { Vowel }
-
-fn story_of(rumor: Str, seed: Int, houses: Houses? = none) -> Story {
-  stories.plan(rumor, seed, houses: houses) else panic("no story")
-}
 
 // Tries the canal that a rumor gets anyway, and one of the drawn length.
 fn each_canal(drawn: Houses) -> Houses? { each(none, some(drawn)) }
@@ -24,7 +20,7 @@ test "the baker speaks last, alone and small, in the first mutter's rhythm and t
   seed: u32,
   houses: Houses,
 ) {
-  story = story_of("the baker bought a new hat", seed, each_canal(houses))
+  story = story_of("the baker bought a new hat", seed, houses: each_canal(houses))
   voices = cues(story).filter(cue => cue.source is :voice(..))
   first = voices[0]
   last = voices[voices.size - 1]
@@ -209,7 +205,7 @@ test "each neighbor gasps and then speaks, and a bank has one voice at a time" (
   seed: u32,
   houses: Houses,
 ) {
-  story = story_of(each_rumor(rumor), seed, each_canal(houses))
+  story = story_of(each_rumor(rumor), seed, houses: each_canal(houses))
   side = each(Side.all)
   voices = cues(story).filter(cue => cue.source is :voice(..) and cue.place.side == side)
   expect every at in 1..voices.size { voices[at - 1].ends_ms() <= voices[at].at_ms }
@@ -225,7 +221,7 @@ test "only the bank that finishes first cackles, and within the minute" (
   seed: u32,
   houses: Houses,
 ) {
-  story = story_of(each_rumor(rumor), seed, each_canal(houses))
+  story = story_of(each_rumor(rumor), seed, houses: each_canal(houses))
   side = each(Side.all)
   ours = story.race.bank(side).retellings
   theirs = story.race.bank(side.other()).retellings
@@ -252,7 +248,7 @@ test "the houses come nearer all the way, and every canal's bridge is as near" (
   seed: u32,
   houses: Houses,
 ) {
-  bangs = winning_bangs(story_of(rumor.typed(), seed, houses))
+  bangs = winning_bangs(story_of(rumor.typed(), seed, houses: houses))
   expect every at in 1..bangs.size {
     bangs[at].0 > bangs[at - 1].0 and bangs[at].1 < bangs[at - 1].1
   }
