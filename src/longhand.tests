@@ -1,5 +1,6 @@
 import ./reading
 import ./stories
+import ./typefaces { Typeface }
 
 // The words that are heard, with a comma for each pause inside the rumor.
 fn heard(rumor: Str) -> Text {
@@ -106,13 +107,8 @@ test "digits of any script or typeface are numbers" {
 
 test "each title is said in any case or typeface, and its full stop isn't a pause" {
   (title, word) = each(("mr", "mister"), ("mrs", "missus"), ("ms", "miz"), ("dr", "doctor"))
-  var typed = ""
-  for c in title.chars {
-    typed.push_char(
-      Char.of(u32(Int(each('a', 'A', '𝐚')) + Int(c) - Int('a'))) else panic("no letter")
-    )
-  }
-
+  typed =
+    title.char_list().map(c => each("{c}", "{c}".upper_ascii(), Typeface.bold.set("{c}"))).join("")
   expect heard("see {typed} Bell, '{typed}. Zen' ({typed}.Po)")
     == "see {word} bell, {word} zen {word} po"
   expect heard("{typed} . no {typed}.. no {typed}, no") == "{word}, no {word}, no {word}, no"

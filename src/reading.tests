@@ -1,5 +1,6 @@
 import ./helpers { saying }
 import ./rumors { Rumor }
+import ./typefaces { Typeface }
 
 // Shows the syllables with hyphens between them, and the stressed ones in capitals.
 fn scansion(sentence: Str) -> Text {
@@ -73,35 +74,11 @@ test "pasted bold letters are words, an accent can be an apostrophe, and an emoj
   expect scansion(typed) == heard
 }
 
-// Sets the small letters in the alphabet that starts at `a`, and puts `joiner` after each.
-fn restyle(text: Str, a: Char, joiner: Str) -> Text {
-  text.char_list()
-    .map(c => {
-      if c is not 'a'..='z' { return "{c}" }
-      styled = Char.of(u32(Int(a) + Int(c) - Int('a'))) else panic("not an alphabet")
-      "{styled}{joiner}"
-    })
-    .join("")
-}
-
 test "a rumor reads the same in any typeface, and with invisible joiners" (rumor: Rumor) {
   plain = Rumor { ..rumor, times: 1 }.typed()
-  a = each('a', 'ａ', '𝐚', '𝒂', '𝓪', '𝔞', '𝕒', '𝗮', '𝚊')
+  typeface = each(Typeface.all)
   joiner = each("", "\u{ad}", "\u{200c}", "\u{200d}", "\u{2060}", "\u{feff}")
-  expect read(restyle(plain, a, joiner)) == read(plain)
-}
-
-// Each has a to z, and then A to Z if it has those.
-table Typeface   | letters: Str {
-  bold           | "𝐚𝐛𝐜𝐝𝐞𝐟𝐠𝐡𝐢𝐣𝐤𝐥𝐦𝐧𝐨𝐩𝐪𝐫𝐬𝐭𝐮𝐯𝐰𝐱𝐲𝐳𝐀𝐁𝐂𝐃𝐄𝐅𝐆𝐇𝐈𝐉𝐊𝐋𝐌𝐍𝐎𝐏𝐐𝐑𝐒𝐓𝐔𝐕𝐖𝐗𝐘𝐙"
-  small_capitals | "ᴀʙᴄᴅᴇꜰɢʜɪᴊᴋʟᴍɴᴏᴘꞯʀꜱᴛᴜᴠᴡxʏᴢ"
-  circled        | "ⓐⓑⓒⓓⓔⓕⓖⓗⓘⓙⓚⓛⓜⓝⓞⓟⓠⓡⓢⓣⓤⓥⓦⓧⓨⓩⒶⒷⒸⒹⒺⒻⒼⒽⒾⒿⓀⓁⓂⓃⓄⓅⓆⓇⓈⓉⓊⓋⓌⓍⓎⓏ"
-}
-
-fn Typeface.set(self, text: Str) -> Text {
-  plain = "abcdefghijklmnopqrstuvwxyzABCDEFGHIJKLMNOPQRSTUVWXYZ".char_list()
-  styled = @letters.char_list()
-  Text.from_chars(text.char_list().map(c => styled.get(plain.find(c) else return c) else c))
+  expect read(typeface.set(plain, joiner)) == read(plain)
 }
 
 test "a typeface makes no difference to any word, title, ordinal or entry" (drawn: Rumor) {
@@ -202,7 +179,7 @@ test "each of English's words in n't has its beats, however it's typed" {
   others = "am could dare did does had has have is may might must need ought should used was would"
   for stem in one_beat_stems + others.words().map(word => copy word) {
     word = "{stem}n't"
-    for typed in [word, word.upper_ascii(), "‘{stem}n’t’", restyle(word, '𝐚', "\u{ad}")] {
+    for typed in [word, word.upper_ascii(), "‘{stem}n’t’", Typeface.bold.set(word, "\u{ad}")] {
       expect beats(typed) == if one_beat_stems.has(stem) { "X" } else { "Xx" }
     }
   }
