@@ -1,4 +1,5 @@
 import ./reading
+import ./words
 
 fn rewritten(typed: Str) -> Text? { parse(typed).map(entry => write(entry.word, entry.beats)) }
 
@@ -38,8 +39,8 @@ test "anything else is malformed" {
 }
 
 fn expect_to_read_back(rumor: Str) {
-  for word in reading.find_words(rumor) {
-    entry = Entry { word: word.key(), beats: word.beats() }
+  for word in words.find_words(rumor) {
+    entry = Entry { word: word.key(), beats: reading.beats(word) }
     expect parse(write(entry.word, entry.beats)) == entry
   }
 }

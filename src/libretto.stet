@@ -1,10 +1,11 @@
 // The story in print, to follow along with.
 import unicode
 import ./entries
-import ./reading { Word }
+import ./reading
 import ./stories { Story, Turn }
 import ./syllables { Ending, Spelling, Syllable }
 import ./tellings { Flourish, Telling }
+import ./words { Word }
 
 type Line { ms: Int, cells: List<Text> }
 
@@ -29,7 +30,8 @@ pub fn write(story: Story) -> Text {
 
 // The baker's line, with each word written as an entry.
 pub fn write_beats(words: [Word]) -> Text {
-  end_line(words.map(word => entries.write(word.key(), word.beats()) + gap(word.ending)).join(""))
+  written = words.map(word => entries.write(word.key(), reading.beats(word)) + gap(word.ending))
+  end_line(written.join(""))
 }
 
 fn line_for(phrase: [Syllable], turn: Turn) -> Line {

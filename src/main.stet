@@ -7,11 +7,11 @@ import ./canal
 import ./corrections { Corrections, Refusal }
 import ./libretto
 import ./races { Houses }
-import ./reading
 import ./score
 import ./sound { samples_per_ms }
 import ./stories { Story }
 import ./wav { FrameCount }
+import ./words { correct, find_words }
 
 // Races a rumor down both banks of a Venetian canal. Saves it as a stereo WAV, and prints who sings
 // what.
@@ -52,7 +52,7 @@ fn read_corrections(options: Options, rumor: Str) -> Corrections {
 
   if given.said.is_empty() { return given }
 
-  keys = reading.find_words(rumor).map(word => word.key())
+  keys = find_words(rumor).map(word => word.key())
   if given.left_over(keys) is some(said) { fail Refusal.left_over(said.typed) }
   given
 }
@@ -96,7 +96,7 @@ fn would_overwrite(path: Path?, input: cli.File?) -> Bool {
 fn main() -> u8 {
   options = cli.read<Options>("gossip") catch e { return cli.report(e) }
   rumor = options.words.join(" ")
-  if reading.find_words(rumor).is_empty() {
+  if find_words(rumor).is_empty() {
     return cli.report(cli.invalid("gossip", "give me a rumor with at least one word in it"))
   }
 
@@ -108,7 +108,7 @@ fn main() -> u8 {
   }
 
   if options.beats {
-    Console.print(libretto.write_beats(reading.find_words(rumor, given)))
+    Console.print(libretto.write_beats(correct(find_words(rumor), given)))
     return 0
   }
 

@@ -1,10 +1,9 @@
 // Reads a sentence as syllables, by rules of thumb for English spelling and the user's corrections.
-import unicode
-import ./alphabets { is_apostrophe, is_part_of_word, spell }
 import ./corrections { Corrections }
 import ./entries { Beat, Entry }
 import ./longhand
 import ./syllables { Ending, Onset, Spelling, Syllable, Vowel }
+import ./words { Word, correct, find_words }
 
 const little_words: List<Text> = [
   "a", "am", "an", "and", "are", "as", "at", "be", "but", "by", "for", "from", "had", "has", "have",
@@ -26,21 +25,6 @@ const scansions = Map.of(
   entry => (entry.word, entry),
 )
 
-const question_marks = "?\u{37e}？﹖︖؟՞፧᥅꘏꛷‽⁇⁈⁉❓❔"
-
-// Every script's commas, colons and full stops, as pairs of a first and a last code point.
-const terminal_marks =
-  unicode.property_ranges("Terminal_Punctuation") else panic("no such property")
-
-// The letters are always a to z. A negative is a word that ends in n't.
-pub type Word {
-  typed: Text,
-  letters: Text,
-  is_negative: Bool,
-  pub readonly ending: Ending,
-  correction: Entry? = none,
-} where letters.is_ascii()
-
 // The letters of a word that spell one vowel sound.
 type Nucleus { start: Int, end: Int }
 
@@ -48,7 +32,7 @@ type Nucleus { start: Int, end: Int }
 pub fn read(sentence: Str, given: Corrections = Corrections {}) -> List<Syllable> {
   claim never panics
 
-  find_words(sentence, given).flat_map(word => read_word(word))
+  correct(find_words(sentence), given).flat_map(word => read_word(word))
 }
 
 pub proof fn same_longhand_same_syllables(typed: Str, words: Str, given: Corrections) {
@@ -57,69 +41,13 @@ pub proof fn same_longhand_same_syllables(typed: Str, words: Str, given: Correct
   claim read(typed, given) == read(words, given)
 }
 
-pub fn find_words(sentence: Str, given: Corrections = Corrections {}) -> List<Word> {
-  var words = split_words(longhand.write(sentence))
-  if edit words.last() is some(last) {
-    if last.ending is :word { last.ending = :clause }
-  }
-
-  correct(words, given)
-}
-
-fn correct(take words: List<Word>, given: Corrections) -> List<Word> {
-  if given.is_empty() { return words }  // This saves working out the keys.
-  assigned = given.assign(words.map(word => word.key()))
-  for at, entry in assigned { words[at].correction = entry }
-  words
-}
-
-pub fn Word.key(self) -> Text { alphabets.key(@typed) }
-
-pub fn Word.beats(self) -> List<Beat> { beats_of(read_word(self)) }
+pub fn beats(word: Word) -> List<Beat> { beats_of(read_word(word)) }
 
 fn beats_of(word: [Syllable]) -> List<Beat> {
   word.map(syllable => Beat {
     letters: syllable.spelling.text(),
     is_stressed: syllable.is_stressed,
   })
-}
-
-fn split_words(sentence: Str) -> List<Word> {
-  var words = List<Word>(), typed = ""
-  for c in "{sentence} ".chars {
-    if is_part_of_word(c) {
-      typed.push_char(c)
-      continue
-    }
-
-    letters = spell(typed)
-    is_negative = letters.ends_with("nt") and last_part(typed) == "t"
-    if not letters.is_empty() {
-      words.push(Word { typed, letters, is_negative, ending: :word })
-    }
-
-    typed.clear()
-
-    // A question stays one whatever marks follow it, as in "really?!".
-    if punctuation(c) is some(ending) and edit words.last() is some(last) {
-      if last.ending is not :question { last.ending = ending }
-    }
-  }
-
-  words
-}
-
-// Returns the letters after the last apostrophe inside a word, or all of them if it has none.
-fn last_part(typed: Str) -> Text {
-  parts = typed.char_list().split_where(is_apostrophe).map(part => spell(Text.from_chars(part)))
-  parts.last_where(part => not part.is_empty()) else ""
-}
-
-fn punctuation(c: Char) -> Ending? {
-  if question_marks.chars.has(c) { return :question }
-  is_terminal =
-    terminal_marks.chunks(2).any(range => range is [first, last] and first <= Int(c) <= last)
-  if is_terminal or c is '…' | '—' | '―' { :clause } else { none }
 }
 
 // There's one syllable for each beat, with its letters and its stress.
