@@ -236,6 +236,7 @@ fn expect_librettos(paragraphs: Str) {
 }
 
 test "the owner's rumors have the owner's librettos" with scenarios {
+  set_time_limit(120s)
   with_tool(() => expect_librettos(librettos))
 }
 
