@@ -2,7 +2,9 @@
 import ./corrections { Corrections }
 import ./entries { Beat, Entry }
 import ./longhand
-import ./syllables { Ending, Onset, Spelling, Syllable, Vowel }
+import ./nuclei { Nucleus, are_in_order, find_nuclei }
+import ./pronunciation { pronounce, read_syllable }
+import ./syllables { Ending, Spelling, Syllable, Vowel }
 import ./words { Word, correct, find_words }
 
 const little_words: List<Text> = [
@@ -12,7 +14,6 @@ const little_words: List<Text> = [
 ]
 
 const weak_prefixes: List<Text> = ["a", "be", "con", "de", "dis", "ex", "for", "re", "un"]
-const suffixes_after_silent_e: List<Text> = ["", "ly", "ful", "less", "ment", "ness", "thing"]
 const one_beat_negatives: List<Text> = ["aint", "arent", "cant", "dont", "shant", "werent", "wont"]
 
 // The number words that the rules of thumb get wrong, each with its stressed syllable in capitals.
@@ -24,9 +25,6 @@ const scansions = Map.of(
   ].map(typed => entries.parse(typed) else panic("a scansion is malformed")),
   entry => (entry.word, entry),
 )
-
-// The letters of a word that spell one vowel sound.
-type Nucleus { start: Int, end: Int }
 
 // Returns no syllables if the sentence has no letters or digits.
 pub fn read(sentence: Str, given: Corrections = Corrections {}) -> List<Syllable> {
@@ -170,54 +168,6 @@ fn main_nucleus(beat: Str) -> Nucleus {
   if beat[first.start..next.start] == "i" { next } else { first }
 }
 
-fn read_syllable(
-  spelling: Spelling,
-  sounds: (Vowel, Vowel),
-  is_stressed: Bool,
-  ending: Ending,
-) -> Syllable {
-  (vowel, glide) = sounds
-  Syllable {
-    spelling,
-    onset: onset(spelling.before),
-    vowel,
-    glide,
-    ends_in_hum: spelling.after.get(0) is some('m' | 'n'),
-    is_stressed,
-    ending,
-  }
-}
-
-spec fn are_in_order(nuclei: [Nucleus], letters: Int) -> Bool {
-  every at in 0..nuclei.size {
-    0 <= nuclei[at].start <= nuclei[at].end <= letters
-      and (at == 0 or nuclei[at - 1].end <= nuclei[at].start)
-  }
-}
-
-// Every word has at least one. A word such as "hmm" gets an empty one at its end.
-fn find_nuclei(word: Str) -> List<Nucleus> {
-  claim result.size > 0 and are_in_order(result, word.size)
-
-  var nuclei = List<Nucleus>()
-  for at in 0..word.size {
-    if not is_vowel(word, at) { continue }
-    if edit nuclei.last() is some(last) {
-      if last.end == at and not starts_new_vowel(word, at) {
-        last.end = at + 1
-        continue
-      }
-
-      if is_silent_e(word, at) { continue }
-    }
-
-    nuclei.push(Nucleus { start: at, end: at + 1 })
-  }
-
-  if nuclei.is_empty() { nuclei.push(Nucleus { start: word.size, end: word.size }) }
-  nuclei
-}
-
 // The second beat of "haven't" has a letter, and that of "didn't" is an empty one before the n.
 fn find_negative_nuclei(word: Str) -> List<Nucleus> {
   claim result.size > 0 and are_in_order(result, word.size)
@@ -227,42 +177,6 @@ fn find_negative_nuclei(word: Str) -> List<Nucleus> {
   if one_beat_negatives.any(negative => negative == word) { return [first] }
   at = max(first.end, word.size - 2)
   [first, nuclei.get(1) else Nucleus { start: at, end: at }]
-}
-
-fn has_plain_vowel(word: Str, at: Int) -> Bool { word.get(at) is some('a' | 'e' | 'i' | 'o' | 'u') }
-
-fn is_vowel(word: Str, at: Int) -> Bool {
-  glides_on = has_plain_vowel(word, at + 1) and not is_silent_e(word, at + 1)
-  match word[at] {
-    'y' => at > 0 and not (glides_on and has_plain_vowel(word, at - 1))
-    'w' => has_plain_vowel(word, at - 1) and not glides_on
-    'u' => not (word[..at].ends_with("q") and has_plain_vowel(word, at + 1))
-    else => has_plain_vowel(word, at)
-  }
-}
-
-// Whether a vowel that follows another is sounded by itself, as in "piano" and "going".
-fn starts_new_vowel(word: Str, at: Int) -> Bool {
-  if word[at..] == "ing" { return true }
-  is_softened = word.get(at - 2) is some('c' | 'g' | 's' | 't')  // As in "nation".
-  word[..at].ends_with("i") and word[at] is 'a' | 'o' and not is_softened
-}
-
-fn is_silent_e(word: Str, at: Int) -> Bool {
-  if word[at] != 'e' { return false }
-  stem = word[..at]
-  rest = word[at + 1..]
-
-  // The e of "table" stands for a vowel before the l.
-  if stem.ends_with("l") and not has_plain_vowel(word, at - 2) and not stem.ends_with("ll") {
-    return false
-  }
-
-  match rest {
-    "d" => not ["t", "d"].any(end => stem.ends_with(end))
-    "s" => not ["s", "x", "z", "c", "g", "ch", "sh"].any(end => stem.ends_with(end))
-    else => suffixes_after_silent_e.any(suffix => suffix == rest)
-  }
 }
 
 // Shares out the consonants between two vowels. The second gets the last, or a pair such as "th".
@@ -280,19 +194,6 @@ fn accented_syllable(word: Str, spellings: [Spelling]) -> Int? {
   if weak_prefixes.has(spellings[0].text()) { 1 } else { 0 }
 }
 
-fn onset(consonants: Str) -> Onset {
-  first = consonants.get(0) else return :open
-  match first {
-    'b' | 'p' | 'v' => :lips
-    'c' | 'g' | 'k' | 'q' | 'x' => :palate
-    'm' | 'n' => :hum
-    'l' | 'r' | 'y' => :lilt
-    'w' => :round
-    'f' | 'h' | 's' => :breath
-    else => :tongue
-  }
-}
-
 // Pronouncing guides have a few spellings of their own, which only count in an entry.
 fn pronounce_beat(beat: Spelling, is_stressed: Bool) -> (Vowel, Vowel) {
   match beat.vowels {
@@ -302,51 +203,4 @@ fn pronounce_beat(beat: Spelling, is_stressed: Bool) -> (Vowel, Vowel) {
     "eye" => (:ah, :ee)
     else => pronounce(beat.vowels, beat.after, is_stressed)
   }
-}
-
-// Returns the vowel that a spelling starts on and the one that it glides to. `rest` is what
-// follows it in its word.
-fn pronounce(vowels: Str, rest: Str, is_stressed: Bool) -> (Vowel, Vowel) {
-  match vowels.first_bytes(2) {
-    "ai" | "ay" | "ei" | "ey" => (:eh, :ee)
-    "au" | "aw" => (:aw, :aw)
-    "ea" | "ee" | "ie" => (:ee, :ee)
-    "eu" | "ew" | "oo" | "ue" | "ui" => (:oo, :oo)
-    "oa" | "oe" => (:oh, :oo)
-    "oi" | "oy" => (:aw, :ee)
-    "ou" | "ow" => if rest.starts_with("gh") { (:aw, :aw) } else { (:ah, :oo) }
-    "uy" => (:ah, :ee)
-    else => {
-      letter = vowels.get(0) else return (:uh, :uh)
-      if is_stressed and makes_vowel_long(rest) { return long_vowel(letter) }
-      vowel = short_vowel(letter, rest.starts_with("r"), is_stressed)
-      (vowel, vowel)
-    }
-  }
-}
-
-// Whether the vowel before these letters says its own name, as in "go", "baker" and "night".
-fn makes_vowel_long(rest: Str) -> Bool {
-  rest.is_empty() or rest.starts_with("gh") or rest.get(1) is some('e') or rest[1..] == "ing"
-}
-
-table long_vowel(letter: u8) -> (Vowel, Vowel) {
-  'a'  => (:eh, :ee)
-  'e'  => (:ee, :ee)
-  'o'  => (:oh, :oo)
-  'u'  => (:oo, :oo)
-  else => (:ah, :ee)
-}
-
-table short_vowel(letter: u8, is_before_r: Bool, is_stressed: Bool) -> Vowel {
-  'a' | true  | _     => :ah
-  'a' | false | true  => :a
-  'o' | _     | true  => :aw
-  'o' | _     | false => :oh
-  'y' | _     | false => :ee
-  _   | true  | _     => :er
-  'e' | _     | true  => :eh
-  'i' | _     | _     => :ih
-  'y' | _     | _     => :ih
-  _   | _     | _     => :uh
 }

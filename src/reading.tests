@@ -4,18 +4,6 @@ import ./typefaces { Typeface }
 
 test "the spec's sentence" {
   expect scansion("the baker bought a new hat") == "the BA-ker BOUGHT a NEW HAT."
-  expect read("the baker bought a new hat").map(syllable => syllable.vowel)
-    == [:uh, :eh, :er, :aw, :uh, :oo, :a]
-}
-
-test "silent and sounded e" {
-  expect scansion("baked wanted cakes roses table lonely whale")
-    == "BAKED WAN-ted CAKES RO-ses TA-ble LONE-ly WHALE."
-}
-
-test "vowels side by side" {
-  expect scansion("piano nation going queen away played crying")
-    == "pi-A-no NA-tion GO-ing QUEEN a-WAY PLAYED CRY-ing."
 }
 
 test "a rumor reads the same in any typeface, and with invisible joiners" (rumor: Rumor) {
