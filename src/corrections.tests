@@ -2,7 +2,7 @@ import ./delivery
 import ./helpers { beats_line, saying, story_of }
 import ./reading
 import ./rumors { Rumor }
-import ./syllables { Spelling, Syllable, Vowel }
+import ./syllables { Syllable }
 
 test "a word's entries go to its occurrences in order, and the last covers the rest" {
   expect beats_line("she, she and she", saying("SHE she")) == "SHE, she and she"
@@ -77,145 +77,6 @@ test "a word in another script goes by its own letters, and not by their stand-i
 test "pauses and questions come only from the rumor" {
   expect beats_line("police? the hotel. no", saying(" po-LICE, ? THE?\n\tho-,TEL\u{a0}no?"))
     == "po-LICE? THE ho-TEL, no"
-}
-
-test "a beat has the vowel that its own letters suggest" {
-  (beat, rhyme) = each(
-    ("FAY", "day"),
-    ("LICE", "night"),
-    ("TEL", "bell"),
-    ("VAWN", "saw"),
-    ("nt", "hmm"),
-    ("lion", "on"),
-    ("LEAGUE", "see"),
-    ("WEDNES", "bell"),
-  )
-  corrected = reading.read("café", saying("cafe=ca-{beat}"))[1]
-  expected = reading.read(rhyme)[0]
-  expect (corrected.vowel, corrected.glide) == (expected.vowel, expected.glide)
-  expect corrected.spelling.text() == beat.lower_ascii()
-}
-
-// All that the sound is made from, when a word is given these beats.
-fn sound_of(beats: Str) -> List<Syllable> {
-  spelling = Spelling { before: "", vowels: "a", after: "" }
-  reading.read("name", saying("name={beats}")).map(syllable => Syllable { ..syllable, spelling })
-}
-
-test "a pronouncing guide's respellings have the vowels that it means" {
-  (respelled, plain) = each(
-    ("ROH-za", "RO-za"),
-    ("JOHN", "JO"),
-    ("jo-VAH-nee", "jo-VAR-nee"),
-    ("EYE-van", "IGH-van"),
-    ("EYEN-stine", "INE-stine"),
-    ("eye-REEN", "uy-REEN"),
-    ("igh-REEN", "uy-REEN"),
-    ("HYOO", "HOO"),
-    ("KYAH-ra", "KAR-ra"),
-  )
-  expect sound_of(respelled) == sound_of(plain)
-}
-
-test "those letters are read as usual where they aren't the whole vowel, or lack its stress" {
-  (respelled, plain) = each(
-    ("OOH", "OO"),
-    ("YEAH", "YEE"),
-    ("EIGHT", "AY"),
-    ("BYE", "BY"),
-    ("KYIV", "KIV"),
-    ("HAN-nah", "HAN-nuh"),
-    ("roh-ZET", "ro-ZET"),
-  )
-  expect sound_of(respelled) == sound_of(plain)
-}
-
-// README.md's spelling of each vowel, and the others that it promises. `marked` is the letters that
-// the libretto's marks follow.
-table Key | letters: Str | marked: Str | sounds: (Vowel, Vowel) | needs_stress: Bool {
-  hat     | "at"         | "a"         | (:a, :a)               | true
-  car     | "ar"         | "a"         | (:ah, :ah)             | false
-  spa     | "ah"         | "a"         | (:ah, :ah)             | true
-  day     | "ay"         | "ay"        | (:eh, :ee)             | false
-  saw     | "aw"         | "aw"        | (:aw, :aw)             | false
-  bed     | "eh"         | "e"         | (:eh, :eh)             | true
-  see     | "ee"         | "ee"        | (:ee, :ee)             | false
-  her     | "er"         | "e"         | (:er, :er)             | false
-  hid     | "ih"         | "i"         | (:ih, :ih)             | false
-  high    | "igh"        | "i"         | (:ah, :ee)             | false
-  eye     | "eye"        | "eye"       | (:ah, :ee)             | false
-  go      | "oh"         | "o"         | (:oh, :oo)             | true
-  goat    | "oa"         | "oa"        | (:oh, :oo)             | false
-  too     | "oo"         | "oo"        | (:oo, :oo)             | false
-  cow     | "ow"         | "ow"        | (:ah, :oo)             | false
-  boy     | "oy"         | "oy"        | (:aw, :ee)             | false
-  cup     | "uh"         | "u"         | (:uh, :uh)             | false
-}
-
-const consonants: List<Text> = [
-  "", "b", "c", "d", "f", "g", "h", "j", "k", "l", "m", "n", "p", "r", "s", "t", "v", "x", "z",
-  "ch", "ng", "sh", "st", "th",
-]
-
-fn sung(beat: Str, is_stressed: Bool) -> Syllable {
-  typed = if is_stressed { beat.upper_ascii() } else { beat.lower_ascii() }
-  reading.read("name", saying("name=la-{typed}"))[1]
-}
-
-test "each vowel's spelling gives that vowel, whatever consonants are around it" {
-  (key, is_stressed) = (each(Key.all), each(true, false))
-  if key.needs_stress and not is_stressed { return }
-
-  var starts = consonants + ["w", "y", "qu"]
-  if key.letters[0] is 'a' | 'o' | 'u' { starts += consonants.map(start => "{start}y") }
-  for start in starts {
-    for end in consonants {
-      beat = "{start}{key.letters}{end}"
-      Syllable { spelling, vowel, glide, .. } = sung(beat, is_stressed)
-      expect (beat, (vowel, glide)) == (beat, key.sounds)
-      expect spelling.before + spelling.vowels == "{start}{key.marked}"
-    }
-  }
-}
-
-test "the key spells every vowel that a voice has" {
-  expect Vowel.all.all(vowel => Key.all.any(key => key.sounds.0 == vowel))
-}
-
-test "a beat's only vowel letter is its vowel, and needs no consonant before it" {
-  (letter, is_stressed) = (each("a", "e", "i", "o", "u", "y"), each(true, false))
-  for first in consonants {
-    for second in consonants {
-      ending = "{letter}{first}{second}"
-      led = sung("r{ending}", is_stressed)
-      spelling = Spelling { before: "", vowels: letter, after: first + second }
-      expect sung(ending, is_stressed) == Syllable { ..led, spelling, onset: :open }
-    }
-  }
-}
-
-test "a y with no other vowel in its beat is the vowel" {
-  (lone, plain) =
-    each(("VER-y", "VER-ee"), ("CIT-y", "CIT-ee"), ("MAR-ys", "MAR-ees"), ("Y", "IGH"))
-  expect sound_of(lone) == sound_of(plain)
-}
-
-test "an uncorrected word keeps its vowel, even with an entry that agrees" {
-  (word, vowel) = each(
-    ("JOHN", Vowel.aw),
-    ("SHAH", Vowel.a),
-    ("EYE", Vowel.eh),
-    ("RYAN", Vowel.ih),
-    ("Y", Vowel.uh),
-  )
-  expect reading.read(word, saying(each("", word))).map(syllable => syllable.vowel) == [vowel]
-}
-
-test "an entry that agrees with the guess keeps the guess's vowels" {
-  // By its own letters, "PO" would rhyme with "go".
-  expect reading.read("police", saying(each("PO-lice", "Police=PO-lice"))) == reading.read("police")
-  expect reading.read("police")[0].vowel == :aw
-  expect reading.read("police", saying("PO-LICE"))[0].vowel == :oh
 }
 
 test "the uncorrected line, given back, changes nothing" (drawn: Rumor, text: Text) {

@@ -4,7 +4,8 @@ import ./entries { Beat, Entry }
 import ./longhand
 import ./nuclei { Nucleus, are_in_order, find_nuclei }
 import ./pronunciation { pronounce, read_syllable }
-import ./syllables { Ending, Spelling, Syllable, Vowel }
+import ./respellings
+import ./syllables { Ending, Spelling, Syllable }
 import ./words { Word, correct, find_words }
 
 const little_words: List<Text> = [
@@ -133,39 +134,9 @@ fn hold_on_n(word: [Syllable]) -> List<Syllable> {
   })
 }
 
-// Each syllable sounds as it would by itself, so "LEV" is short and "NINE" is long.
 fn read_entry(entry: Entry, word: Word) -> List<Syllable> {
-  sung = List.filled_by(entry.beats.size, at => {
-    Beat { letters, is_stressed } = entry.beats[at]
-    Nucleus { start, end } = main_nucleus(letters)
-    spelling = Spelling {
-      before: letters[..start],
-      vowels: letters[start..end],
-      after: letters[end..],
-    }
-
-    ending: Ending = if at == entry.beats.size - 1 { word.ending } else { :nothing }
-    read_syllable(spelling, pronounce_beat(spelling, is_stressed), is_stressed, ending)
-  })
-
+  sung = respellings.read(entry, word.ending)
   if word.is_negative { hold_on_n(sung) } else { sung }
-}
-
-// A beat is sung on its first vowel, as in "league". But the i of "-lion" and the y of "hyoo" only
-// lead into the next, and the "eye" of "eyen" is all one vowel.
-fn main_nucleus(beat: Str) -> Nucleus {
-  nuclei = find_nuclei(beat)
-  first = nuclei[0]
-
-  // A y that starts a beat is a consonant, unless there's no other vowel.
-  if first.start == first.end and beat.starts_with("y") { return Nucleus { start: 0, end: 1 } }
-  if beat[first.start..first.end].first_bytes(2) is "ya" | "yo" | "yu" {
-    return Nucleus { ..first, start: first.start + 1 }
-  }
-
-  next = nuclei.get(1) else return first
-  if beat[first.start..next.end] == "eye" { return Nucleus { ..first, end: next.end } }
-  if beat[first.start..next.start] == "i" { next } else { first }
 }
 
 // The second beat of "haven't" has a letter, and that of "didn't" is an empty one before the n.
@@ -192,15 +163,4 @@ fn accented_syllable(word: Str, spellings: [Spelling]) -> Int? {
   if spellings.size == 1 { return 0 }
   if ["ion", "ic", "a", "o", "i"].any(end => word.ends_with(end)) { return spellings.size - 2 }
   if weak_prefixes.has(spellings[0].text()) { 1 } else { 0 }
-}
-
-// Pronouncing guides have a few spellings of their own, which only count in an entry.
-fn pronounce_beat(beat: Spelling, is_stressed: Bool) -> (Vowel, Vowel) {
-  match beat.vowels {
-    "o" if is_stressed and beat.after.starts_with("h") => (:oh, :oo)
-    "a" if is_stressed and beat.after.starts_with("h") => (:ah, :ah)
-    "i" if beat.after.starts_with("gh") => (:ah, :ee)
-    "eye" => (:ah, :ee)
-    else => pronounce(beat.vowels, beat.after, is_stressed)
-  }
 }

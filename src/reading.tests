@@ -1,5 +1,6 @@
 import ./helpers { saying, scansion, stresses }
 import ./rumors { Rumor }
+import ./syllables { Vowel }
 import ./typefaces { Typeface }
 
 test "the spec's sentence" {
@@ -123,4 +124,22 @@ test "27 is twenty seven, and 1st is first" {
 
 test "titles and & are said, with no pause" {
   expect scansion("Mr. Rossi & Dr. Bell") == "MIS-ter ROS-si and DOC-tor BELL."
+}
+
+test "an uncorrected word keeps its vowel, even with an entry that agrees" {
+  (word, vowel) = each(
+    ("JOHN", Vowel.aw),
+    ("SHAH", Vowel.a),
+    ("EYE", Vowel.eh),
+    ("RYAN", Vowel.ih),
+    ("Y", Vowel.uh),
+  )
+  expect read(word, saying(each("", word))).map(syllable => syllable.vowel) == [vowel]
+}
+
+test "an entry that agrees with the guess keeps the guess's vowels" {
+  // By its own letters, "PO" would rhyme with "go".
+  expect read("police", saying(each("PO-lice", "Police=PO-lice"))) == read("police")
+  expect read("police")[0].vowel == :aw
+  expect read("police", saying("PO-LICE"))[0].vowel == :oh
 }
