@@ -58,3 +58,22 @@ pub fn each_rumor(drawn: Rumor) -> Text {
     "no! ".repeat(100),
   )
 }
+
+// The letters that matter most to the rules of thumb, for a test to draw a word from.
+pub table Letter {
+  a
+  e
+  i
+  o
+  u
+  y
+  w
+  q
+  l
+  h
+  t
+  d
+  s
+  n
+  g
+}
