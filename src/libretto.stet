@@ -3,7 +3,7 @@ import unicode
 import ./entries
 import ./reading
 import ./stories { Story, Turn }
-import ./syllables { Ending, Spelling, Syllable }
+import ./syllables { Ending, Syllable }
 import ./tellings { Flourish, Telling }
 import ./words { Word }
 
@@ -51,7 +51,7 @@ fn plain(phrase: [Syllable]) -> Text { spell(phrase, tellings.truth(phrase.size)
 fn spell(phrase: [Syllable], telling: Telling) -> Text {
   var line = ""
   for at, syllable in phrase {
-    line.add(embellish(syllable.spelling, telling.flourishes[at]))
+    line.add(embellish(syllable, telling.flourishes[at]))
     line.add(gap(syllable.ending))
   }
 
@@ -68,9 +68,15 @@ table gap(ending: Ending) -> Str {
 fn end_line(line: Str) -> Text { line.trim().trim_suffix(",") }
 
 // Each level adds one mark: ^ for higher, another letter for longer and ~ for a trill.
-fn embellish(spelling: Spelling, flourish: Flourish) -> Text {
-  start = spelling.before + spelling.vowels
+fn embellish(syllable: Syllable, flourish: Flourish) -> Text {
+  (start, end) = cut_at_marks(syllable)
   held = start.last_bytes(1).repeat(flourish.longer)
-  text = "{"^".repeat(flourish.higher)}{start}{held}{"~".repeat(flourish.trill)}{spelling.after}"
+  text = "{"^".repeat(flourish.higher)}{start}{held}{"~".repeat(flourish.trill)}{end}"
   if flourish.higher > 0 { text.upper_ascii() } else { text }
+}
+
+// The marks of a hold or a trill follow the vowel. A bare "nt" has none, and is held on its n.
+fn cut_at_marks(syllable: Syllable) -> (Text, Str) {
+  if syllable.is_bare_nt { return ("n", "t") }
+  (syllable.spelling.before + syllable.spelling.vowels, syllable.spelling.after)
 }

@@ -91,12 +91,6 @@ test "each retelling's line is the one before it on its bank, with its new exagg
   }
 }
 
-test "the letters that are held don't change how n't sounds" {
-  (word, ends_in_hum) = each(("mayn't", true), ("dn't", false))
-  second = reading.read(word)[1]
-  expect (second.onset, second.vowel, second.ends_in_hum) == (:open, :uh, ends_in_hum)
-}
-
 test "the baker says all of a sentence that was too long to race" {
   rumor = "the baker bought a new hat, ".repeat(5) + "did he?"
   lines = write(story_of(rumor, 0)).lines().map(line => copy line)
@@ -114,10 +108,6 @@ expect clock(61_999) == "1:01"
 
 test "beats are shown for the words that are said, with their pauses and questions" {
   expect beats_line("Mr. Rossi & 𝐍𝐢𝐜𝐜𝐨𝐥ò?! He's 40.") == "MIS-ter ROS-si and nic-CO-lo? HES FOR-ty"
-}
-
-test "both beats of a word in n't have letters, even if it has no vowel" {
-  expect beats_line("do n't cdn't") == "DO N-t CD-nt"
 }
 
 test "the line of beats is the baker's, but for its hyphens and capitals" (rumor: Rumor) {

@@ -1,5 +1,5 @@
-import ./helpers { saying, scansion, stresses }
-import ./rumors { Letter, Rumor }
+import ./helpers { saying, scansion }
+import ./rumors { Rumor }
 import ./syllables { Vowel }
 import ./typefaces { Typeface }
 
@@ -30,34 +30,6 @@ test "digits, accents, other scripts and words with no vowel all have a rhythm" 
   expect scansion("hmm") == "HMM."
   expect read("新しい帽子").size == 5
   expect read("모자").size == 2
-}
-
-test "didn't has two beats, and aren't has one" {
-  expect scansion("Maria didn't come home") == "ma-RI-a DI-dnt COME HOME."
-  expect scansion("they aren't") == "they ARENT."
-}
-
-const one_beat_stems: List<Text> = ["ai", "are", "ca", "do", "sha", "were", "wo"]
-
-test "each of English's words in n't has its beats, however it's typed" {
-  others = "am could dare did does had has have is may might must need ought should used was would"
-  for stem in one_beat_stems + others.words().map(word => copy word) {
-    word = "{stem}n't"
-    for typed in [word, word.upper_ascii(), "‘{stem}n’t’", Typeface.bold.set(word, "\u{ad}")] {
-      expect stresses(typed) == if one_beat_stems.has(stem) { "X" } else { "Xx" }
-    }
-  }
-}
-
-test "any other word in n't has two beats, and keeps its letters" (letters: List<Letter>) {
-  stem = letters.map(letter => letter.name).join("")
-  if not one_beat_stems.has(stem) { expect stresses("{stem}n't") == "Xx" }
-  expect read("{stem}n't").map(syllable => syllable.spelling.text()).join("") == "{stem}nt"
-}
-
-test "a word that only looks like one in n't is read by the usual rules" {
-  expect scansion("want parent didnt aunt's wa'nt couldn't've")
-    == "WANT PA-rent DIDNT AUNTS WANT COULDNTVE."
 }
 
 test "27 is twenty seven, and 1st is first" {

@@ -34,6 +34,7 @@ pub type Onset = open | lips | tongue | palate | hum | lilt | round | breath
 // What a syllable is the last of, if anything.
 pub type Ending = nothing | word | clause | question
 
+// A syllable's letters. If it has no vowel letter, as in "hmm", `vowels` is empty.
 pub data Spelling { before: Text, vowels: Text, after: Text }
 
 pub data Syllable {
@@ -44,6 +45,7 @@ pub data Syllable {
   ends_in_hum: Bool,
   is_stressed: Bool,
   ending: Ending,
+  is_bare_nt: Bool = false,  // It's just the "nt" of a word in n't. That only matters in print.
 }
 
 pub fn Syllable.ends_word(self) -> Bool { @ending is not :nothing }

@@ -1,6 +1,6 @@
 // Splits a sentence into its words, each with the pause that follows it.
 import unicode
-import ./alphabets { is_apostrophe, is_part_of_word, spell }
+import ./alphabets { is_part_of_word, spell }
 import ./corrections { Corrections }
 import ./entries { Entry }
 import ./longhand
@@ -12,11 +12,10 @@ const question_marks = "?\u{37e}？﹖︖؟՞፧᥅꘏꛷‽⁇⁈⁉❓❔"
 const terminal_marks =
   unicode.property_ranges("Terminal_Punctuation") else panic("no such property")
 
-// The letters are always a to z. A negative is a word that ends in n't.
+// The letters are always a to z.
 pub type Word {
   pub readonly typed: Text,
   pub readonly letters: Text,
-  pub readonly is_negative: Bool,
   pub readonly ending: Ending,
   pub readonly correction: Entry? = none,
 } where letters.is_ascii()
@@ -50,11 +49,7 @@ fn split_words(sentence: Str) -> List<Word> {
     }
 
     letters = spell(typed)
-    is_negative = letters.ends_with("nt") and last_part(typed) == "t"
-    if not letters.is_empty() {
-      words.push(Word { typed, letters, is_negative, ending: :word })
-    }
-
+    if not letters.is_empty() { words.push(Word { typed, letters, ending: :word }) }
     typed.clear()
 
     // A question stays one whatever marks follow it, as in "really?!".
@@ -64,12 +59,6 @@ fn split_words(sentence: Str) -> List<Word> {
   }
 
   words
-}
-
-// Returns the letters after the last apostrophe inside a word, or all of them if it has none.
-fn last_part(typed: Str) -> Text {
-  parts = typed.char_list().split_where(is_apostrophe).map(part => spell(Text.from_chars(part)))
-  parts.last_where(part => not part.is_empty()) else ""
 }
 
 fn punctuation(c: Char) -> Ending? {
