@@ -1,16 +1,12 @@
 // The entries that the user gave, and which word of the rumor each one goes to.
 import unicode
 import ./entries { Entry }
+import ./refusals { Refusal }
 
 // An entry from --say. `typed` is kept to quote in a refusal.
 pub data Said { typed: Text, entry: Entry }
 
 pub data Corrections { said: List<Said> = [], phrasebook: List<Entry> = [] }
-
-pub type Refusal =
-  | malformed(typed: Text)
-  | malformed_line(typed: Text, line_number: Int)
-  | left_over(typed: Text)
 
 pub fn Corrections.is_empty(self) -> Bool { @said.is_empty() and @phrasebook.is_empty() }
 

@@ -4,14 +4,16 @@ import cli
 import io
 import system
 import ./canal
-import ./corrections { Corrections, Refusal }
+import ./corrections { Corrections, Said }
+import ./entries { Entry }
 import ./libretto
 import ./races { Houses }
+import ./refusals { Refusal }
 import ./score
 import ./sound { samples_per_ms }
 import ./stories { Story }
 import ./wav { FrameCount }
-import ./words { correct, find_words }
+import ./words { Word, correct, find_words }
 
 // Races a rumor down both banks of a Venetian canal. Saves it as a stereo WAV, and prints who sings
 // what.
@@ -33,43 +35,96 @@ Options is cli.Cli {
   say as "--say ENTRIES"
 }
 
+const standard_output: Path = "/dev/stdout"
+
+// Where the sound goes.
+type Destination = file(Path) | printed
+
 // The sound is never saved in a file that was read. A pipe or a device has nothing in it to lose.
 claim before io.save_or_print(out, _) {
   every io.read_text(input, _) returned _ {
-    io.is_same_file(destination(out), input) returned false
+    io.is_same_file(out else standard_output, input) returned false
       or any io.stat(asked) returned stat { identical(asked, input) and stat?.kind != :file }
   }
 }
 
 claim never uses files except [files.read, io.save_or_print]
 
-fn read_corrections(options: Options, rumor: Str) -> Corrections {
-  var given = Corrections {}
-  for say in options.say { given.said.append(corrections.parse_said(say.text())) }
-  if options.phrasebook is some(file) {
-    given.phrasebook = corrections.parse_phrasebook(io.read_text(file.path()))
+fn main() -> u8 {
+  options = cli.read<Options>("gossip") catch e { return cli.report(e) }
+  gossip(options) catch e {
+    return match e {
+      Refusal(refusal) => cli.report(cli.invalid("gossip", system.unquoted_line(refusal.message())))
+      io.Error(error) => io.report(1, "gossip: {error}")
+    }
   }
 
-  if given.said.is_empty() { return given }
-
-  keys = find_words(rumor).map(word => word.key())
-  if given.left_over(keys) is some(said) { fail Refusal.left_over(said.typed) }
-  given
+  0
 }
 
-fn refuse(refusal: Refusal) -> u8 {
-  complaint = "isn't an entry like ho-TEL or Siobhan=shi-VAWN"
-  message = match refusal {
-    :malformed(typed) => "\"{typed}\" {complaint}"
-    :malformed_line(typed, number) => "line {number} of the phrasebook: \"{typed}\" {complaint}"
-    :left_over(typed) => "the rumor has no word left for \"{typed}\" to go to"
+// Only the first fault is reported, so the order of these steps is the order of the faults.
+fn gossip(options: Options) {
+  rumor = options.words.join(" ")
+  words = find_words(rumor)
+  if words.is_empty() { fail Refusal.no_words }
+
+  said = parse_said(options.say)
+  phrasebook = read_phrasebook(options.phrasebook)
+  given = Corrections { said, phrasebook }
+  if left_over(given, words) is some(extra) { fail Refusal.left_over(extra.typed) }
+
+  if options.beats {
+    Console.print(libretto.write_beats(correct(words, given)))
+    return
   }
 
-  cli.report(cli.invalid("gossip", system.unquoted_line(message)))
+  story =
+    stories.plan(rumor, options.seed, given, options.houses) else panic("every word has a syllable")
+  frames = FrameCount.of(score.length_ms(story) * samples_per_ms) else fail Refusal.too_long
+
+  destination = options.destination()
+  is_piped = destination.is_standard_output()
+  if destination.would_overwrite(options.phrasebook) { fail Refusal.over_phrasebook }
+
+  save(story, frames, destination)
+  print_libretto(story, is_piped)
+  warn_if_shortened(story.race.houses, options.houses)
 }
 
-fn save(story: Story, frames: FrameCount, path: Path?) {
-  io.save_or_print(path, add => {
+fn parse_said(lines: [cli.AnyText]) -> List<Said> {
+  lines.flat_map(line => corrections.parse_said(line.text()))
+}
+
+fn read_phrasebook(phrasebook: cli.File?) -> List<Entry> {
+  file = phrasebook else return []
+  corrections.parse_phrasebook(io.read_text(file.path()))
+}
+
+fn left_over(given: Corrections, words: [Word]) -> Said? {
+  if given.said.is_empty() { return none }  // This saves working out the keys.
+  given.left_over(words.map(word => word.key()))
+}
+
+fn Options.destination(self) -> Destination {
+  out = @out else return :file("gossip.wav")
+  if out.path() is some(path) { :file(path) } else { :printed }
+}
+
+// Standard output has many names, so this asks where a path leads.
+fn Destination.is_standard_output(self) -> Bool {
+  :file(path) = self else return true
+  io.is_same_file(path, standard_output)
+}
+
+fn Destination.would_overwrite(self, input: cli.File?) -> Bool {
+  file = input else return false
+  path = if self is :file(named) { named } else { standard_output }
+  io.is_same_file(path, file.path()) and io.stat(file.path())?.kind == :file
+}
+
+fn save(story: Story, frames: FrameCount, destination: Destination) {
+  file: Path? = if destination is :file(path) { path } else { none }
+  io.save_or_print(file, add => {
     add(wav.header(frames))
     canal.play(
       score.cues(story),
@@ -80,63 +135,14 @@ fn save(story: Story, frames: FrameCount, path: Path?) {
   })
 }
 
-fn destination(path: Path?) -> Path { path else "/dev/stdout" }
-
-// Standard output has many names, so this asks where the path leads.
-fn is_standard_output(path: Path?) -> Bool {
-  file = path else return true
-  io.is_same_file(file, "/dev/stdout")
-}
-
-fn would_overwrite(path: Path?, input: cli.File?) -> Bool {
-  file = input else return false
-  io.is_same_file(destination(path), file.path()) and io.stat(file.path())?.kind == :file
-}
-
-fn main() -> u8 {
-  options = cli.read<Options>("gossip") catch e { return cli.report(e) }
-  rumor = options.words.join(" ")
-  if find_words(rumor).is_empty() {
-    return cli.report(cli.invalid("gossip", "give me a rumor with at least one word in it"))
-  }
-
-  given = read_corrections(options, rumor) catch e {
-    return match e {
-      Refusal(refusal) => refuse(refusal)
-      io.Error(error) => io.report(1, "gossip: {error}")
-    }
-  }
-
-  if options.beats {
-    Console.print(libretto.write_beats(correct(find_words(rumor), given)))
-    return 0
-  }
-
-  story =
-    stories.plan(rumor, options.seed, given, options.houses) else panic("every word has a syllable")
-  frames = FrameCount.of(score.length_ms(story) * samples_per_ms)
-    else return cli.report(cli.invalid("gossip", "that rumor is too long for a WAV file to hold"))
-
-  path: Path? = if options.out is some(file) { file.path() } else { "gossip.wav" }
-  is_piped = is_standard_output(path) catch e { return io.report(1, "gossip: {e}") }
-  is_over_phrasebook = would_overwrite(path, options.phrasebook) catch e {
-    return io.report(1, "gossip: {e}")
-  }
-
-  if is_over_phrasebook {
-    return cli.report(cli.invalid("gossip", "the sound would be saved over the phrasebook"))
-  }
-
-  save(story, frames, path) catch e { return io.report(1, "gossip: {e}") }
-
-  // The libretto mustn't end up inside a WAV that's being piped.
+// The libretto mustn't end up inside a WAV that's being piped.
+fn print_libretto(story: Story, is_piped: Bool) {
   text = libretto.write(story)
   if is_piped { io.print_error(text.trim_end()) } else { Console.print(text.trim_end()) }
+}
 
-  passed = story.race.houses
-  if options.houses is some(asked) and passed < asked {
+fn warn_if_shortened(passed: Int, houses: Houses?) {
+  if houses is some(asked) and passed < asked {
     io.print_error("gossip: to finish within a minute, it passes {passed} houses and not {asked}")
   }
-
-  0
 }

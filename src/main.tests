@@ -165,6 +165,10 @@ test "a malformed entry in --say is reported before a missing phrasebook" with s
   with_tool(() => expect_refusal("--say Ho-tel --phrasebook missing.txt", 2, "Ho-tel"))
 }
 
+test "a missing phrasebook is reported before an entry with no occurrence left" with scenarios {
+  with_tool(() => expect_refusal("--say po-LICE --phrasebook missing.txt", 1, "missing.txt"))
+}
+
 test "a malformed line is refused, even if the rumor lacks its word" with scenarios {
   with_tool(() => {
     write_file("names.txt", "# Names\nho-TEL\nGiu-SEP-pe\n")
