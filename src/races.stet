@@ -59,19 +59,31 @@ spec fn starts_plainly(race: Race, phrase: [Syllable]) -> Bool {
     }
 }
 
+// All that a race has to be, however long it takes.
+spec fn is_well_run(race: Race, phrase: [Syllable]) -> Bool {
+  starts_plainly(race, phrase)
+    and is_fairly_won(race)
+    and outdoes_all_heard(race.left, race.right)
+    and outdoes_all_heard(race.right, race.left)
+}
+
+// All that a story's race has to be. The minute is held against `over_ms`, and against the banks'
+// own times. The canal is held to the nine houses that users are promised, and to the cast's size.
+pub spec fn is_whole(race: Race, phrase: [Syllable]) -> Bool {
+  (left_ms, right_ms) = (race.left.latest().ends_ms, race.right.latest().ends_ms)
+  is_well_run(race, phrase)
+    and race.over_ms() <= 60_000
+    and max(left_ms, right_ms) <= 60_000
+    and min(left_ms, right_ms) + cackle_ms <= 60_000
+    and 2 <= race.houses <= min(9, max_houses)
+}
+
 // A wordier rumor gets a shorter canal, so that it still reaches the bridge within the minute.
 pub fn run(phrase: [Syllable], edit rng: Rng) -> Race {
   proved require is_raceable(phrase)
   claim never panics
   claim terminates
-  claim starts_plainly(result, phrase)
-  claim is_fairly_won(result)
-  claim outdoes_all_heard(result.left, result.right)
-    and outdoes_all_heard(result.right, result.left)
-  claim result.over_ms() <= 60_000
-  claim result.left.latest().ends_ms <= 60_000 and result.right.latest().ends_ms <= 60_000
-  claim min(result.left.latest().ends_ms, result.right.latest().ends_ms) + cackle_ms <= 60_000
-  claim 2 <= result.houses <= max_houses
+  claim is_whole(result, phrase)
 
   for houses in reverse 1..=max_houses {
     invariant houses >= 2  // Two houses always fit in the minute.
@@ -81,18 +93,6 @@ pub fn run(phrase: [Syllable], edit rng: Rng) -> Race {
   }
 
   panic("a phrase is too long to race")
-}
-
-// What a race has to be on a canal of any length.
-pub spec fn is_whole(race: Race, phrase: [Syllable]) -> Bool {
-  (left_ms, right_ms) = (race.left.latest().ends_ms, race.right.latest().ends_ms)
-  starts_plainly(race, phrase)
-    and is_fairly_won(race)
-    and outdoes_all_heard(race.left, race.right)
-    and outdoes_all_heard(race.right, race.left)
-    and max(left_ms, right_ms) <= 60_000
-    and min(left_ms, right_ms) + cackle_ms <= 60_000
-    and 2 <= race.houses <= 9
 }
 
 // Runs a rumor's `usual` race again, along a canal of the length that was asked for. The minute
@@ -129,10 +129,7 @@ fn run_past(houses: Size, phrase: [Syllable], edit rng: Rng) -> Race {
   proved require is_raceable(phrase) and 1 <= houses <= max_houses
   claim never panics
   claim terminates
-  claim starts_plainly(result, phrase)
-  claim is_fairly_won(result) and result.houses == houses
-  claim outdoes_all_heard(result.left, result.right)
-    and outdoes_all_heard(result.right, result.left)
+  claim is_well_run(result, phrase) and result.houses == houses
   claim 0 <= result.won_ms()
   claim max(result.left.latest().ends_ms, result.right.latest().ends_ms)
     <= latest_start_ms + 2 * houses * longest_turn_ms(houses)
