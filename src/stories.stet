@@ -25,6 +25,9 @@ pub data Story {
 // One neighbor's moment at the window.
 pub data Turn { side: Side, house: Size, neighbor: Neighbor, retelling: Retelling }
 
+// One reading of a rumor, raced along the canal that it gets anyway.
+type Heat { sentence: List<Syllable>, phrase: List<Syllable>, race: Race, draws_left: Rng }
+
 // Returns none if the rumor has no words.
 pub fn plan(
   rumor: Str,
@@ -38,31 +41,36 @@ pub fn plan(
   claim if result is some(story) { races.is_whole(story.race, story.phrase) }
   claim if result is some(story) and houses is some(most) { story.race.houses <= most }
 
-  // The cast is drawn with whatever numbers the race leaves, so another race would change it. It
-  // has to come from the uncorrected story, on the canal that it gets anyway.
-  var story = try plan_uncorrected(rumor, seed)
-  if not given.is_empty() {
-    sentence = reading.read(rumor, given)
-    phrase = gist.of(sentence)
-    var rng = rng_for(rumor, seed)
-    story = Story { ..story, sentence, phrase, race: races.run(phrase, edit rng) }
+  guessed = reading.read(rumor)
+  if guessed.is_empty() { return none }
+
+  // Every race starts from these same draws.
+  draws = rng_for(rumor, seed)
+  uncorrected = run_heat(guessed, draws)
+
+  // The cast and then the sound's seed take the draws that the uncorrected heat leaves. They're
+  // drawn before `given` or `houses` is looked at, so neither can change them.
+  var rest = copy uncorrected.draws_left
+  neighbors = cast.draw(edit rest)
+  sound_seed = rest.next()
+
+  heat = if given.is_empty() { uncorrected } else { run_heat(reading.read(rumor, given), draws) }
+  race = if houses is some(asked) {
+    races.resize(heat.race, asked, heat.phrase, draws)
+  } else {
+    heat.race
   }
 
-  if houses is some(asked) {
-    story.race = races.resize(story.race, asked, story.phrase, rng_for(rumor, seed))
-  }
-
-  story
+  Story { sentence: heat.sentence, phrase: heat.phrase, cast: neighbors, race, seed: sound_seed }
 }
 
-fn plan_uncorrected(rumor: Str, seed: Int) -> Story? {
-  sentence = reading.read(rumor)
-  if sentence.is_empty() { return none }
+fn run_heat(take sentence: List<Syllable>, draws: Rng) -> Heat {
+  proved require sentence.size > 0
 
-  var rng = rng_for(rumor, seed)
+  var rng = copy draws
   phrase = gist.of(sentence)
   race = races.run(phrase, edit rng)
-  Story { sentence, phrase, cast: cast.draw(edit rng), race, seed: rng.next() }
+  Heat { sentence, phrase, race, draws_left: rng }
 }
 
 // The rumor is part of the seed, so that each gets a cast of its own. It goes in as longhand, so
