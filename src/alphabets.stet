@@ -10,7 +10,9 @@ const zero_width_space = '\u{200b}'
 // Unicode has no small capital x.
 const small_capitals = pair_up("ᴀʙᴄᴅᴇꜰɢʜɪᴊᴋʟᴍɴᴏᴘꞯʀꜱᴛᴜᴠᴡʏᴢ", "abcdefghijklmnopqrstuvwyz")
 
-// A few other letters fold to small capitals, but aren't read as a to z. A key has them like this.
+// A few letters that aren't read as a to z, such as ᶦ, fold to small capitals. If its key were ɪ,
+// --beats would print that, and given back it would be an entry for "i" and miss its own word. So a
+// key swaps each such small capital for a letter that folds to it, which does read back.
 const look_alikes = pair_up("ʙɢʜɪʟɴʀᴜʏ", "𐞄𐞒𐞖ᶦᶫᶰƦᶸ𐞲")
 
 fn pair_up(from: Str, to: Str) -> Map<Char, Char> {
@@ -53,8 +55,6 @@ pub fn key(typed: Str) -> Text {
 
   // Going through capitals brings back a Greek word's final ς, which folding made a σ.
   folded = unicode.nfc(unicode.lower(unicode.upper(Text.from_chars(kept))))
-
-  // A small capital in a key would be read back as a plain letter.
   translate(folded, look_alikes)
 }
 

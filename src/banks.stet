@@ -23,7 +23,8 @@ const recognition_ms = 130
 // A neighbor takes less than this to get to the shutter.
 const dawdle_ms = 120
 
-// The longest that a phrase can take to say plainly. `gist` cuts a sentence down to fit.
+// The longest that a phrase can take to say plainly. `gist` cuts a sentence down to 5000 ms, and
+// then ends it as a clause, for which `delivery` adds a drawl of 90 ms and a pause of 120.
 pub const max_phrase_ms = 5210
 
 pub spec fn is_raceable(phrase: [Syllable]) -> Bool {

@@ -25,6 +25,9 @@ fn parse_word(typed: Str) -> Text? {
 
 fn parse_beat(typed: Str) -> Beat? {
   letters = try parse_word(typed)
+
+  // This is only asked for its case. Unicode already counts small capitals as lower case, so they
+  // needn't be made plain by `alphabets.without_typeface`.
   plain = unicode.nfkc(typed)
   is_stressed = plain.chars.any(unicode.is_upper)
   if not letters.is_ascii() or (is_stressed and plain.chars.any(unicode.is_lower)) { return none }

@@ -4,6 +4,7 @@ import ./delivery { plain_length_ms }
 import ./syllables { Syllable }
 
 // If a phrase took longer to say, a minute would hold too few retellings to reach an opera.
+// Ending a stretch as a clause can take it past this, as far as `banks.max_phrase_ms`.
 const max_ms = 5000
 
 // The phrase is a run of the sentence's own syllables, though its last may end differently.

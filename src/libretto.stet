@@ -40,15 +40,15 @@ fn line_for(phrase: [Syllable], turn: Turn) -> Line {
   who = "{turn.neighbor.name}, {turn.neighbor.throat.timbre.name}"
   Line {
     ms: turn.retelling.starts_ms(),
-    cells: [turn.side.name, who, twist.way.name, spell(phrase, telling)],
+    cells: [turn.side.name, who, twist.way.name, write_telling(phrase, telling)],
   }
 }
 
 fn clock(ms: Int) -> Text { "{ms / 60_000}:{(ms / 1000 % 60).zero_pad(2)}" }
 
-fn plain(phrase: [Syllable]) -> Text { spell(phrase, tellings.truth(phrase.size)) }
+fn plain(phrase: [Syllable]) -> Text { write_telling(phrase, tellings.truth(phrase.size)) }
 
-fn spell(phrase: [Syllable], telling: Telling) -> Text {
+fn write_telling(phrase: [Syllable], telling: Telling) -> Text {
   var line = ""
   for at, syllable in phrase {
     line.add(embellish(syllable, telling.flourishes[at]))

@@ -7,7 +7,7 @@ test "each kind of exaggeration has its own mark" {
   var telling = tellings.truth(7)
   telling.flourishes[1] = Flourish { higher: 2, longer: 3 }
   telling.flourishes[6] = Flourish { trill: 2 }
-  expect spell(reading.read("the baker bought a new hat"), telling)
+  expect write_telling(reading.read("the baker bought a new hat"), telling)
     == "the ^^BAAAAker bought a new ha~~t"
 }
 
@@ -22,7 +22,7 @@ test "a beat that's just the nt of n't is held and trilled on its n" {
   )
   var telling = tellings.truth(2)
   telling.flourishes[1] = Flourish { longer: 2, trill: 1 }
-  expect spell(reading.read(word, saying(entry)), telling) == line
+  expect write_telling(reading.read(word, saying(entry)), telling) == line
 }
 
 // `after` has to be `before` with a mark of this kind for each level that was added, and no other.
@@ -59,7 +59,7 @@ test "a hold shows on every syllable of any short word, guessed or corrected" {
       for at in 0..phrase.size {
         var telling = tellings.truth(phrase.size)
         telling.flourishes[at].longer = 1
-        expect_marks(plain(phrase), spell(phrase, telling), :longer, 1)
+        expect_marks(plain(phrase), write_telling(phrase, telling), :longer, 1)
       }
     }
   }
