@@ -19,7 +19,7 @@ None.
 ## Other rules
 - A wordier rumor passes fewer houses, so that it still reaches the bridge in time. A short one passes nine on each bank, unless `--houses` asks for fewer.
 - `--houses` may ask for more than a rumor gets anyway. A length fits if one of 100 races along it is over within the minute. If it doesn't fit, the next shorter is tried, and the file is the same as if that had been asked for.
-- The banks take turns for the first fifth of the canal, and then overlap. The left bank speaks first, and wins a dead heat. The loser finishes the retelling that it's in, which counts from the bang of its shutter.
+- The banks take turns for the first fifth of the canal, and then overlap. The left bank speaks first. The loser finishes the retelling that it's in, which counts from the bang of its shutter.
 - The shorter the canal, the more it helps to speak first. With two houses, the left bank nearly always wins.
 - Accents make no difference to a word's guessed syllables. Each letter of another script is one syllable, and the libretto shows it as the nonsense that is sung.
 - Ⓜ is a letter, even where it's shown as an emoji. Other enclosed letters and digits, such as ⒜, 🅐 and ①, aren't said. Ʀ, Ɪ and raised small capitals such as ᶦ count as another script's letters.

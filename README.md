@@ -1,57 +1,51 @@
 # Gossip Down Both Banks
 
-Type a rumor, and get a WAV of wordless neighbors racing it down both sides of a Venetian canal.
-Shutters bang, each listener gasps and passes it on higher, longer or with a trill, and within a
-minute the mutter has become two competing operas. The first bank to the bridge gets a cackle. Then
-the baker, very small, says what actually happened. Wear headphones: there's one bank in each ear.
+This command turns a harmless sentence into a WAV of wordless neighbors racing it down both sides of a
+Venetian canal. Shutters bang, each listener gasps and passes it on higher, longer or with a trill, and
+within a minute the mutter has become two competing operas. The first bank to the bridge gets a cackle.
+Then the baker, very small, says what actually happened.
 
-    stet build
-    tmp/main "the baker bought a new hat"                   # saves gossip.wav, replacing any old one
-    tmp/main "who is feeding the cat?" -o cat.wav --seed 2  # another seed, another cast and race
-    tmp/main "it might rain" -o - > rain.wav                # or pipe it to a player
+## Your first WAV
+Run `stet build` in this folder, and then give the program a rumor:
 
-It also prints a libretto to follow, where `^` is higher, a repeated letter is longer and `~` is a
-trill. If the sound goes to standard output, as with `-o -`, the libretto goes to standard error.
-
+    $ tmp/main "the baker bought a new hat"
     0:01         a passerby               mutters  the baker bought a new hat
     0:03  left   Don Piero, hooting       trill    the baker bought a new ha~t
     0:05  right  the contessa, nasal      trill    the ba~~ker bought a new hat
     0:08  left   Zanetto, reedy           longer   the baker bought a neww ha~t
-    ...
+    0:10  right  the fishwife, gravelly   longer   the ba~~ker bought a new haaat
+    0:13  left   Nonno Momolo, ancient    higher   the baker bought a neww ^HA~T
+    0:15  right  the diva, brassy         higher   the ba~~ker bought a new ^^HAAAT
+    0:17  left   the postman, breathless  longer   the baker bouuuught a neww ^HA~T
+    0:19  right  the widow Zen, tearful   longer   the ba~~ker bouuuuught a new ^^HAAAT
+    0:21  left   the notary, nasal        trill    the ba~~~ker bouuuught a neww ^HA~T
+    0:23  right  Siora Lucrezia, booming  trill    the ba~~ker bouuuuught a new ^^HAAA~~~~T
+    0:28  left   the coalman, gravelly    higher   the ba~~~ker ^^^BOUUUUGHT a neww ^HA~T
+    0:29  right  the abbess, hooting      higher   the ba~~ker ^^^BOUUUUUGHT a new ^^HAAA~~~~T
+    0:34  left   the gondolier, brassy    higher   the ba~~~ker ^^^BOUUUUGHT a ^^^^NEWW ^HA~T
+    0:35  right  Zia Bice, reedy          higher   the ^^^^BA~~ker ^^^BOUUUUUGHT a new ^^HAAA~~~~T
+    0:40  left   poor Alvise, tearful     higher   the ^^^^^BA~~~ker ^^^BOUUUUGHT a ^^^^NEWW ^HA~T
+    0:41  right  Nonna Orsola, ancient    longer   the ^^^^BA~~ker ^^^BOUUUUUGHT a newwwwww ^^HAAA~~~~T
     0:47  left   the admiral, booming     longer   the ^^^^^BA~~~ker ^^^BOUUUUGHT a ^^^^NEWW ^HAAAAAAA~T
     0:48  right  Marietta, breathless     higher   the ^^^^BA~~ker ^^^BOUUUUUGHT a newwwwww ^^^^^^HAAA~~~~T
     0:53  left   the admiral              cackles  (first to the bridge)
     0:58         the baker, very small             the baker bought a new hat
 
-Pasted letters in 𝐛𝐨𝐥𝐝, ꜱᴍᴀʟʟ ᴄᴀᴘɪᴛᴀʟꜱ or ⓒⓘⓡⓒⓛⓔⓢ are read as plain ones. Like any other change to the
-text, they get another cast and race.
+That saves gossip.wav, replacing any old one. Play it through headphones, since there's one bank in each
+ear. What it prints is a libretto to follow, where `^` is higher, a repeated letter is longer and `~` is a
+trill.
 
-If a sentence takes over five seconds to say, the neighbors race only its juiciest stretch, cut
-between words wherever it can be, and the baker says all of it. The exit code is 2 for a rumor with no
-words or more than a WAV can hold (about 12 hours), and 1 if the file can't be saved.
+- `-o cat.wav` saves the sound under another name. `-o -` sends it to standard output, and the libretto
+  then goes to standard error.
+- `--seed 2` gives another cast and another race. So does a change to the text, even to 𝐛𝐨𝐥𝐝,
+  ꜱᴍᴀʟʟ ᴄᴀᴘɪᴛᴀʟꜱ or ⓒⓘⓡⓒⓛⓔⓢ, though those are read as plain letters.
+- `--houses 3` makes a quick one, with three houses on each bank. You can ask for 2 to 9. The same
+  neighbors live in the same houses, but the exaggerations, the timing and the winner may change. A rumor
+  that's too wordy to pass that many within the minute passes fewer. A last line on standard error then
+  says how many, and the exit code is still 0.
 
-## A quick one
-`--houses N` asks for N houses on each bank, from 2 to 9, with the bridge at the last. This one lasts
-22 seconds, cackle and baker included:
-
-    $ tmp/main "the baker bought a new hat" --houses 3 -o quick.wav
-    0:01         a passerby              mutters  the baker bought a new hat
-    0:03  left   Don Piero, hooting      trill    the baker bought a new ha~t
-    0:05  right  the contessa, nasal     trill    the ba~~ker bought a new hat
-    0:06  left   Zanetto, reedy          longer   the baker bought a neww ha~t
-    0:08  right  the fishwife, gravelly  longer   the ba~~ker bought a new haaat
-    0:11  left   Nonno Momolo, ancient   higher   the baker bought a neww ^HA~T
-    0:12  right  the diva, brassy        higher   the ba~~ker bought a new ^HAAAT
-    0:13  left   Nonno Momolo            cackles  (first to the bridge)
-    0:18         the baker, very small            the baker bought a new hat
-
-For one rumor and seed, the same neighbors live in the same houses whatever N is. The exaggerations,
-the timing and the winner may change. Asking for the number that the rumor gets anyway changes nothing.
-It works with `--say` and `--phrasebook`. The exit code is 2 for an N that isn't a whole number from 2
-to 9, even with `--beats`.
-
-The race is still over within a minute. A rumor that's too wordy for N houses passes as many as the
-planner can fit, and a last line on standard error says how many. The exit code is still 0.
+If a sentence takes over five seconds to say, the neighbors race only its juiciest stretch, cut between
+words wherever it can be, and the baker says all of it.
 
 ## Seeing the beats, and putting them right
 Beats and stress are guessed from the spelling, and the neighbors seize on the stress. `--beats` prints
@@ -61,10 +55,9 @@ the guesses, with the stressed beats in capitals, and writes no file. `--say` co
     the PO-lice CAME to the HO-tel, DI-dnt they?
     $ tmp/main "the police came to the hotel, didn't they?" --beats --say "po-LICE ho-TEL"
     the po-LICE CAME to the ho-TEL, DI-dnt they?
-    $ tmp/main "the police came to the hotel, didn't they?" --say "po-LICE ho-TEL"  # saves it
 
-For one rumor and seed, corrections never change who lives in which house. The race and the canal's
-length may change.
+Leave out `--beats` to save the corrected sound. For one rumor and seed, corrections never change who
+lives in which house, though the race and the canal's length may change.
 
 An entry is a word written that way, as in `ho-TEL`, or respelled, as in `Siobhan=shi-VAWN`. A word in
 another script is always respelled: `мария=ma-REE-a`.
@@ -107,10 +100,6 @@ its vowel.
 Each covers every occurrence of its word, unless `--say` names that word. A later line replaces an
 earlier one. Blank lines, lines that start with # and words that aren't in the rumor are passed over.
 
-The exit code is 2 for a malformed entry, or one in `--say` with no occurrence left to go to, and 1 if
-the phrasebook can't be read. It's also 2 if the sound would be saved over the phrasebook, by any name
-or link. A refusal prints nothing on standard output, and leaves the phrasebook and any old WAV alone.
-
 ## Numbers, titles and &
 These make the very same sound and libretto as typing their words would.
 
@@ -123,7 +112,12 @@ These make the very same sound and libretto as typing their words would.
 | Mr. Mrs. Ms. Dr., in any case, with or without the stop | mister, missus, miz, doctor |
 | & | and |
 
-There's no dictionary, so there are limits:
+## Limits
+- A phrasebook's "Siobhan" doesn't cover "Siobhan's", which needs its own line.
+- Only the last `--phrasebook` is read, and CR alone doesn't end a line in it.
+- A long question is raced as a statement if the raced stretch stops short of its end.
+- The libretto drops apostrophes.
+- In an unquoted rumor, `--` ends the options, so any that come after it are sung.
 - Years get no special reading. 1984 is "one thousand nine hundred eighty four", and the 90s are
   "ninety s". Nor do times, fractions, prices or minus signs: 10:30 is "ten, thirty", and 1/2 is "one
   two". Other symbols, such as $, % and ½, aren't said.
@@ -137,111 +131,82 @@ There's no dictionary, so there are limits:
   word. "Didnt" and "couldn't've" go by rules of thumb for English spelling, like all other words.
   Those get some wrong, such as "café" and "ninety's", which `--say` can put right.
 
-## What's proved
-These hold for every sentence, seed, set of corrections and number of houses. All but the last two are
-about the plan of the race: its syllables, its cast, its retellings and their timetable.
+## Exit codes
+The exit code is 1 if the phrasebook can't be read or the sound can't be saved. It's 2 if the program
+refuses one of these:
+- a bad option, such as `--houses 10`, even with `--beats`
+- a rumor with no words, or with more than a WAV can hold (about 12 hours)
+- a malformed entry, or one in `--say` with no occurrence left to go to
+- saving the sound over the phrasebook, by any name or link
 
-What goes into the plan and what's made from it are only tested: that the text is read as the right
-syllables, that the juiciest are picked, and that the sound and the libretto follow the plan. That
-includes giving each retelling to the neighbor who lives in that house, and singing it in just the time
-that the timetable allows.
-- Two rumors that are the same once their numbers, titles and & are written out get the same plan,
-  down to the cast and the seed of the sound. That they're written out as the right words is only
-  tested.
-- Neither corrections nor `--houses` ever change the plan's list of who lives in which house.
-- `--houses` doesn't change which syllables are raced or given to the baker. Asking for a rumor's usual
-  number, the one that it gets anyway, gives the very same plan.
-- The canal has two to nine houses a side, and never more than you asked for. Asking for more than the
-  usual number gives at least the usual number. That you get just as many as you asked for, when they
-  fit in the minute, is only tested.
-- If a word's entry differs from what `--beats` shows for it uncorrected, it gets one syllable for each
-  beat, with that beat's letters and stress. Any other word keeps its guess exactly. That entries are
-  parsed rightly and go to the right words, and that a beat gets the right vowel, are only tested.
-- Two sets of corrections that give a rumor the same syllables give it the same plan. That the line
-  from `--beats` gives back the same syllables is only tested.
-- No sentence with a syllable in it is turned down by the planner, and the baker is given every
-  syllable that was read. Writing it out, reading it, cutting it down and timing the race can't crash.
-  That drawing the cast can't is only tested.
+A refusal prints nothing on standard output, and leaves the phrasebook and any old WAV alone.
+
+## What's proved
+The program first makes a plan: the syllables, the cast, the retellings and their timetable. `stet prove`
+shows that these hold of the plan, for every rumor, seed, set of corrections and number of houses.
+- Any sentence with a syllable in it gets a plan, and the baker is given every syllable that was read.
+  Writing it out, reading it, cutting it down and timing the race can't crash.
 - A sentence of up to five seconds is raced whole. Of a longer one, the neighbors race an unbroken
   stretch of at least 2.5 seconds.
-- Both banks start from the same plain mutter. Each retelling is the one before it on its bank, with
-  one syllable taken further in one way and nothing else changed. It doesn't start until that one
-  has ended.
-- Each new exaggeration along a bank adds at least 3 semitones, 0.3 seconds or two turns of a trill.
-  The semitones are measured where the syllable starts. That its top and its end go up as far is only
-  tested.
+- Both banks start from the same plain mutter. Each retelling waits for the one before it on its bank,
+  and differs from it only by taking one syllable further in one way. That adds at least 3 semitones
+  where the syllable starts, 0.3 seconds or two turns of a trill.
 - Each new exaggeration goes to a higher level than any of its kind that had been heard from the other
-  bank when the neighbor began to speak. An exaggeration counts as heard by the end of its retelling at
-  the latest. That it's heard 130 ms into its syllable is only tested.
-- One bank's cast is all high voices, and the other's is all low. No two on a bank are given the same
-  timbre, such as reedy or booming, and none is given the passerby's or the baker's. That the timbres
-  sound different is only tested.
-- The winning bank has sung at every house, and the other didn't finish before it. The loser opens no
-  shutter after the race is won. The left wins a dead heat.
-- Both banks and the cackle are over within a minute. The baker may come after that. The planner gets
-  there by trying shorter canals, and one is proved to fit.
-- The WAV's header has the right sizes for the number of frames that it's given, the mixer gives
-  exactly the length that it's asked for, and each frame takes four bytes. That the command gives
-  them the same length is only tested.
+  bank when the neighbor began. Each bank counts its levels of pitch from its own register.
+- One bank's cast is all high voices and the other's all low. Nobody shares a timbre, such as reedy, with
+  another on their bank, the passerby or the baker.
+- The winner has sung at every house, and the other bank didn't finish first or open a shutter afterward.
+  The left wins a dead heat. Both banks and the cackle are over within a minute.
+- The canal has two to nine houses a side, and never more than you asked for. Asking for a rumor's usual
+  number gives the very same plan, and asking for more never gives fewer than that.
+- Neither corrections nor `--houses` change the list of who lives in which house, and `--houses` doesn't
+  change the syllables.
+- A word whose entry differs from its guess gets just that entry's beats, letters and stress. Any other
+  keeps its guess.
+- Rumors that are the same once their numbers, titles and & are written out get the same plan. So do
+  corrections that give a rumor the same syllables.
+
+These are proved of the file:
+- The header has the right sizes for the number of frames that it's given, the mixer gives just the
+  length that it's asked for, and each frame takes four bytes.
 - The sound is only saved once the system has said that it's going to another file than the phrasebook,
-  or that the phrasebook isn't an ordinary file. No other file is written. That the system sees through
-  links and other names is only tested, and another program could still move a file in between.
+  or that the phrasebook isn't an ordinary file. No other file is written. Another program could still
+  move a file in between.
 
-Levels aren't pitches. Each bank counts its high notes from its own register, and the two are an
-octave apart, which keeps the banks distinct. So a man's 294 Hz beats a woman's 466 Hz, because it's
-further above his speaking voice.
+The compiler also makes sure that planning, scoring and mixing read no clock, file or outside randomness.
 
-The compiler also makes sure that planning, scoring and mixing read no clock, file or outside
-randomness. That the same rumor and seed make the same file is tested too.
+## What's only tested
+What goes into the plan and what's made from it aren't proved. `stet test --scripts` tries them on
+examples and on generated input.
+- **Reading.** Numbers, titles and & become the right words, and text becomes the right syllables. Entries
+  are parsed rightly, go to the right words and get the right vowels. The line from `--beats` reads back
+  as the same syllables.
+- **Choices.** The juiciest stretch and syllables are picked, and drawing the cast doesn't crash. You get
+  as many houses as you asked for when they fit in the minute.
+- **Following the plan.** Each retelling goes to the neighbor who lives in that house, who sings it on
+  time and from their own bank. Its exaggeration is heard 130 ms into its syllable, and shows in the
+  libretto. A lifted syllable goes up 3 semitones at its top and its end too. A question stays a
+  question, the voices come nearer, the winner cackles, and the baker comes last, alone and small.
+- **The sound.** Measured samples show that each timbre sings in tune and differs from the others. In a
+  few races, they show that the high notes, shutters, gasps and cackle are heard in the right ear.
+- **The file.** The header and the mixer are given the same length, and the same rumor and seed make the
+  same file. The system sees through links and other names for the phrasebook.
 
-**Checked on every run:** no sample reaches full scale. A limiter sees to that, by rounding off
-whatever is over 70% of it.
-
-**Only tested, on generated rumors and seeds** (in the cues, before any sound is made):
-- Each neighbor sings the plan's pitches, holds and trills, on time and from their own bank, and just
-  one thing grows from house to house. A question stays a question.
-- Each retelling's line in the libretto has more marks of its new kind than the one before it on its
-  bank, and as many of the other kinds.
-- A bank has one voice at a time, voices that overlap differ in timbre, and the winner is the one who
-  cackles. Even the longest phrase passes five houses.
-- On a canal of any length, the winning bank's shutters get louder and echo less from house to house,
-  and end as near as on the usual one.
-- The baker says the vowels, stresses, pauses and questions that were typed. Those rumors are made
-  from twelve words and eleven kinds of gap.
-- Numbers, titles and & make the same plan as their words, typed by hand. Those rumors are made from
-  twenty pieces and eight kinds of gap. The saved files are compared for one rumor.
-- The line from `--beats`, given back, makes the same plan, and the neighbors and the baker are given
-  just the beats and stress that it shows. The corrections are drawn from eleven entries. The saved
-  files are compared for one rumor.
-- A long story is cut inside a word no more often than in any other stretch that could be raced.
-- Other things being equal, a gossip picks each open vowel more often than each closed one.
-- The baker comes last, alone, small and unexaggerated. That's on many seeds of one rumor.
-
-**Only tested, in how text is read:**
-- Every number under a thousand, and generated ones above, are said as in counting.
-- Every word that a number can turn into has its true beats and stress, and so do English's words in
-  n't. Other spellings have only examples.
-- Generated text with no number, title or & stays as it was typed, and so keeps its cast and race.
-- Bold, small capitals and circled letters are read as plain ones, in generated rumors and in entries.
-- Each spelling in the table of vowels gives its vowel, with any of about 25 consonants and pairs on
-  either side.
-- What `--beats` shows for a word reads back as an entry for it, in generated text and for the letters
-  and marks of every script. Entries go to the same occurrences as in a slow model.
-
-**Only tested, by measuring samples:**
-- Every timbre sings in tune across both registers, and any two differ in spectrum, roughness or
-  shake by more than one differs from itself.
-- In three races, every high note is in the saved file, on time and in its bank's ear. Holds, trills
-  and beats are measured on one voice alone.
-- In two races, each neighbor's shutter and gasp, and the cackle, stand above all else in their ear.
-- In four races, the limiter touches under 3% of any second, and flattens no peak.
-
-No test can say whether the voices sound like people, or whether a person can tell them all apart.
+A limiter keeps every sample under full scale as the program runs. No test can say whether the voices
+sound like people, or whether a person can tell them all apart.
 
 ## Where things are
-In src/, `longhand` writes out titles, & and `numbers`, and `alphabets` says what a letter is.
-`entries` reads and writes a word's beats, and `corrections` says which word each entry goes to.
-`reading` and `gist` find the syllables. `tellings`, `banks`, `races` and `cast` decide the story, and
-`stories` holds it. `score` turns it into cues with `delivery` and `reactions`. `voice` and `props`
-make the sounds, `canal` and `echo` mix them, and `wav` writes them. For the tests, rumors.tests draws
-rumors and ears.tests measures sound.
+The modules are in src/, and x.tests holds the tests of x.stet.
+
+| Job | Modules |
+|-|-|
+| The command | `main` lists the steps, and `refusals` has the reasons to turn one down. |
+| Words | `longhand` writes out titles, & and `numbers`. `alphabets` says what a letter is, and `words` splits the text at its gaps and pauses. |
+| Corrections | `entries` parses and prints a word's beats, and `corrections` says which word each entry goes to. |
+| Syllables | `reading` turns each word into `syllables`, by `guesses`, by `negatives` if it ends in n't, or by `respellings` for an entry. They find vowel letters with `nuclei`, and choose sounds with `pronunciation`. |
+| The plan | `gist` picks the stretch to race. `tellings`, `banks`, `races` and `cast` decide the story, `stories` holds it, and `libretto` prints it. |
+| The sound | `score` turns the story into cues with `delivery` and `reactions`. `voice`, `throats` and `props` make the sounds, `canal` and `echo` mix them, and `wav` writes them. `sound` has what those share. |
+
+The tests share helpers.tests, rumors.tests, typefaces.tests and ears.tests, which measures sound. The
+expected librettos are in src/golden, and the scripts in test/ run the built program. NOTES.md has the
+rules that must always hold, and the smaller ones that this page leaves out.
