@@ -1,6 +1,6 @@
 // Guesses a word's beats and stress from its letters, by rules of thumb for English.
 import ./entries
-import ./nuclei { Nucleus, find_nuclei }
+import ./nuclei { Nucleus, are_in_order, find_nuclei }
 import ./pronunciation { pronounce, read_syllable }
 import ./respellings
 import ./syllables { Ending, Spelling, Syllable }
@@ -25,6 +25,8 @@ const scansions = Map.of(
 )
 
 pub fn guess(word: Word) -> List<Syllable> {
+  claim never panics
+
   if scansions.get(word.letters) is some(entry) { return respellings.read(entry, word.ending) }
 
   nuclei = find_nuclei(word.letters)
@@ -33,7 +35,11 @@ pub fn guess(word: Word) -> List<Syllable> {
 
 // Makes a syllable of each nucleus and the consonants around it. `accent` is the one with the main
 // stress, if any.
-pub fn read_around(word: Word, nuclei: [Nucleus], accent: Int?) -> List<Syllable> {
+pub fn read_around(word: Word, nuclei: [Nucleus], accent: Size?) -> List<Syllable> {
+  proved require are_in_order(nuclei, word.letters.size)
+  claim never panics
+  claim result.size == nuclei.size
+
   letters = word.letters
   List.filled_by(nuclei.size, at => {
     Nucleus { start, end } = nuclei[at]
@@ -66,7 +72,7 @@ fn boundary(word: Str, from: Int, to: Int) -> Int {
   max(from, to - if is_pair { 2 } else { 1 })
 }
 
-fn accented_syllable(word: Str, nuclei: [Nucleus]) -> Int? {
+fn accented_syllable(word: Str, nuclei: [Nucleus]) -> Size? {
   if little_words.any(little => little == word) { return none }
   if nuclei.size == 1 { return 0 }
   if ["ion", "ic", "a", "o", "i"].any(end => word.ends_with(end)) { return nuclei.size - 2 }

@@ -21,6 +21,8 @@ fn last_part(typed: Str) -> Text {
 
 // The stress is always on the first beat.
 pub fn guess(word: Word) -> List<Syllable> {
+  claim never panics
+
   nuclei = find_negative_nuclei(word.letters)
   has_vowel = nuclei[0].start < nuclei[0].end
   mark_bare_nt(if has_vowel { guesses.read_around(word, nuclei, 0) } else { grunts(word) })

@@ -7,6 +7,8 @@ import ./syllables { Ending, Spelling, Syllable, Vowel }
 
 // Each syllable sounds as it would by itself, so "LEV" is short and "NINE" is long.
 pub fn read(entry: Entry, word_ending: Ending) -> List<Syllable> {
+  claim never panics
+
   List.filled_by(entry.beats.size, at => {
     Beat { letters, is_stressed } = entry.beats[at]
     Nucleus { start, end } = main_nucleus(letters)

@@ -24,6 +24,8 @@ pub fn Word.key(self) -> Text { alphabets.key(@typed) }
 
 // Numbers, titles and & are written out first. The last word always ends a clause.
 pub fn find_words(sentence: Str) -> List<Word> {
+  claim never panics
+
   var words = split_words(longhand.write(sentence))
   if edit words.last() is some(last) {
     if last.ending is :word { last.ending = :clause }
